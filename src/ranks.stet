@@ -1,0 +1,25 @@
+// Renumbers values as 0, 1, 2 and so on, keeping their order and their ties.
+pub fn ranks(values: [Int]) -> List<Int> {
+  claim result.size == values.size
+  claim every rank in result { 0 <= rank < values.size }
+  claim every i in 0..values.size {
+    every j in 0..values.size { (result[i] < result[j]) == (values[i] < values[j]) }
+  }
+
+  var distinct = values.sorted()
+  distinct.dedup()
+  ranked = values.map(value => distinct.partition_point(other => other < value))
+  prove every i in 0..distinct.size {
+    every j in 0..i { distinct[j] < distinct[i] }
+  }
+
+  prove every value in values { distinct.has(value) }
+  prove every i, value in values { distinct[ranked[i]] == value }
+  ranked
+}
+
+test ranks {
+  []                                    => []
+  [70, -3, 70, 9]                       => [2, 0, 2, 1]
+  [Int.max_value(), 0, Int.min_value()] => [2, 1, 0]
+}
