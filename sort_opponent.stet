@@ -3,7 +3,9 @@
 
 pub module
 
+import ./src/bad_pivots { BadPivots }
 import ./src/comparisons as recorded { reproduces }
+import ./src/key_order { KeyOrder }
 import ./src/ranks { ranks }
 
 pub type Position = recorded.Position
@@ -20,20 +22,40 @@ pub type Item { position: Position }
 // The answer to a three-way comparison.
 pub type Order = less | equal | greater
 
-// Items tie exactly when they have the same key.
+// How an opponent chooses its answers.
+pub type Strategy =
+  // Makes each pivot one of the lowest items. It takes constant time for each comparison.
+  | bad_pivots
+
 pub type Opponent {
   pub readonly size: ItemCount,
   pub readonly comparisons: List<Comparison> = [],
-  keys: List<Int>,
+  // Each item's key. Items tie exactly when they have the same one.
+  keys: List<Size>,
+  order: KeyOrder,
 }
   claim @keys.size == @size
-  claim reproduces(@keys, @comparisons)
+  claim every key in @keys { key < @order.key_count() }
+  claim every each in @comparisons { is_settled(each, @keys, @order) }
+
+// Returns an opponent that decides the order of its items only as it's asked.
+pub fn Opponent.new(size: ItemCount, strategy: Strategy) -> Opponent {
+  order: KeyOrder = match strategy {
+    :bad_pivots => :bad_pivots(BadPivots.new(size))
+  }
+
+  Opponent { size, keys: List.filled_by(size, key => Size(key)), order }
+}
 
 // Returns an opponent that answers from these integers, to repeat a run or to examine a real one.
 pub fn Opponent.replaying(input: [Int]) -> Opponent {
   require ItemCount.of(input.size) is not none
 
-  Opponent { size: input.size, keys: ranks(input) }
+  Opponent {
+    size: input.size,
+    keys: ranks(input).map(rank => Size(rank)),
+    order: :by_number(input.size),
+  }
 }
 
 // Returns the items to give to the routine, in their input order.
@@ -82,13 +104,15 @@ pub fn Opponent.compare(edit self, left: Item, right: Item) -> Order {
 pub fn Opponent.input(self) -> List<Int> {
   claim result.size == @size and reproduces(result, @comparisons)
 
-  @keys
+  values = @order.values()
+  ranks(@keys.map(key => values[key]))
 }
 
-fn Opponent.decide(self, left: Item, right: Item) -> Order {
+fn Opponent.decide(edit self, left: Item, right: Item) -> Order {
   left_key = @keys[@position(left)]
   right_key = @keys[@position(right)]
-  if left_key == right_key { :equal } else if left_key < right_key { :less } else { :greater }
+  if left_key == right_key { return :equal }
+  if @order.decide(left_key, right_key) { :less } else { :greater }
 }
 
 fn told(left: Item, relation: Relation, right: Item) -> Comparison {
@@ -99,4 +123,18 @@ table relation_of(order: Order) -> Relation {
   :less    => :less
   :equal   => :equal
   :greater => :greater
+}
+
+// Whether the order can no longer go against a comparison.
+spec fn is_settled(comparison: Comparison, keys: [Size], order: KeyOrder) -> Bool {
+  if comparison.left >= keys.size or comparison.right >= keys.size { return false }
+  left = keys[comparison.left]
+  right = keys[comparison.right]
+  match comparison.relation {
+    :less => order.is_below(left, right)
+    :at_most => order.is_below(left, right) or left == right
+    :equal => left == right
+    :at_least => order.is_below(right, left) or left == right
+    :greater => order.is_below(right, left)
+  }
 }

@@ -1,4 +1,5 @@
-import sort_opponent { Comparison, Opponent }
+import sort_opponent { Comparison, Opponent, Strategy }
+import ./games { Question, Reply, ask, reply_from }
 
 test "each answer is recorded as no more than it revealed" {
   var opponent = Opponent.replaying([50, -7, 50])
@@ -24,4 +25,27 @@ test "a replay answers as its integers would" (input: List<Int>) {
       expect (opponent.compare(left, right) == :equal) == (input[i] == input[j])
     }
   }
+}
+
+type SmallCount = Int where 1 <= it <= 9
+
+// If some integers give all the answers, then no answer contradicts the others.
+test "after each answer, the integers give every answer so far" (
+  size: SmallCount,
+  strategy: Strategy,
+  questions: List<Question>,
+) {
+  var opponent = Opponent.new(size, strategy), replies = List<Reply>()
+  for question in questions {
+    replies.push(ask(edit opponent, question))
+    input = opponent.input()
+    expect questions[..replies.size].map(asked => reply_from(input, asked)) == replies
+  }
+
+  expect opponent.input().sorted() == List.filled_by(size, i => i)
+}
+
+test "an opponent may have no items" {
+  opponent = Opponent.new(0, each(Strategy.all))
+  expect opponent.items().is_empty() and opponent.input().is_empty()
 }
