@@ -3,9 +3,11 @@
 
 pub module
 
+import random
 import ./src/bad_pivots { BadPivots }
 import ./src/comparisons as recorded { reproduces }
 import ./src/key_order { KeyOrder }
+import ./src/least_informative { LeastInformative }
 import ./src/ranks { ranks }
 
 pub type Position = recorded.Position
@@ -24,6 +26,9 @@ pub type Order = less | equal | greater
 
 // How an opponent chooses its answers.
 pub type Strategy =
+  // Gives the answer that seems to reveal the least, which slows most routines. It takes about
+  // size * size / 4 bytes, so it suits up to some ten thousand items.
+  | least_informative
   // Makes each pivot one of the lowest items. It takes constant time for each comparison.
   | bad_pivots
 
@@ -38,9 +43,11 @@ pub type Opponent {
   claim every key in @keys { key < @order.key_count() }
   claim every each in @comparisons { is_settled(each, @keys, @order) }
 
-// Returns an opponent that decides the order of its items only as it's asked.
-pub fn Opponent.new(size: ItemCount, strategy: Strategy) -> Opponent {
+// Returns an opponent that decides the order of its items only as it's asked. The same
+// arguments and questions always get the same answers, and another seed may get other ones.
+pub fn Opponent.new(size: ItemCount, strategy: Strategy, seed: Int = 0) -> Opponent {
   order: KeyOrder = match strategy {
+    :least_informative => :least_informative(LeastInformative.new(size, random.new(seed)))
     :bad_pivots => :bad_pivots(BadPivots.new(size))
   }
 

@@ -10,6 +10,24 @@ pub fn insertion_sort<T>(edit items: [T], less: fn(T, T) -> Bool) {
   }
 }
 
+pub fn merge_sort<T: Copy + Owned>(edit items: [T], less: fn(T, T) -> Bool) {
+  if items.size < 2 { return }
+  var left = copy items[..items.size / 2], right = copy items[items.size / 2..]
+  merge_sort(edit left, less)
+  merge_sort(edit right, less)
+
+  var i = 0, j = 0
+  for at in 0..items.size {
+    if i == left.size or (j < right.size and less(right[j], left[i])) {
+      items[at] = right[j]
+      j += 1
+    } else {
+      items[at] = left[i]
+      i += 1
+    }
+  }
+}
+
 pub fn quicksort<T>(edit items: [T], less: fn(T, T) -> Bool) {
   var start = 0, end = items.size
   while end - start > 1 {

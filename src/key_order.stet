@@ -1,13 +1,15 @@
 // The order of an opponent's keys, which are numbered from 0. No two keys tie.
 
 import ./bad_pivots { BadPivots }
+import ./least_informative { LeastInformative }
 
-pub type KeyOrder = by_number(Size) | bad_pivots(BadPivots)
+pub type KeyOrder = by_number(Size) | bad_pivots(BadPivots) | least_informative(LeastInformative)
 
 pub spec fn KeyOrder.key_count(self) -> Int {
   match self {
     :by_number(key_count) => key_count
     :bad_pivots(order) => order.key_count()
+    :least_informative(order) => order.key_count()
   }
 }
 
@@ -16,6 +18,7 @@ pub spec fn KeyOrder.is_below(self, low: Int, high: Int) -> Bool {
   0 <= low < @key_count() and 0 <= high < @key_count() and match self {
     :by_number(_) => low < high
     :bad_pivots(order) => order.is_below(low, high)
+    :least_informative(order) => order.is_below(low, high)
   }
 }
 
@@ -34,6 +37,7 @@ pub fn KeyOrder.decide(edit self, left: Size, right: Size) -> Bool {
   match edit self {
     :by_number(_) => left < right
     :bad_pivots(order) => order.decide(left, right)
+    :least_informative(order) => order.decide(left, right)
   }
 }
 
@@ -49,5 +53,6 @@ pub fn KeyOrder.values(self) -> List<Int> {
   match self {
     :by_number(key_count) => List.filled_by(key_count, key => key)
     :bad_pivots(order) => order.values()
+    :least_informative(order) => order.values()
   }
 }

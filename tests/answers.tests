@@ -33,9 +33,10 @@ type SmallCount = Int where 1 <= it <= 9
 test "after each answer, the integers give every answer so far" (
   size: SmallCount,
   strategy: Strategy,
+  seed: Int,
   questions: List<Question>,
 ) {
-  var opponent = Opponent.new(size, strategy), replies = List<Reply>()
+  var opponent = Opponent.new(size, strategy, seed), replies = List<Reply>()
   for question in questions {
     replies.push(ask(edit opponent, question))
     input = opponent.input()

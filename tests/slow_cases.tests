@@ -1,5 +1,5 @@
 import sort_opponent { Opponent, Strategy }
-import ../demo/routines { quickselect, quicksort }
+import ../demo/routines { insertion_sort, merge_sort, quickselect, quicksort }
 
 // A random input takes about 2,500 comparisons.
 test "quicksort is driven to quadratic time, and the integers repeat the run" {
@@ -21,4 +21,27 @@ test "quickselect is driven to quadratic time" {
   var opponent = Opponent.new(300, each(Strategy.all)), items = opponent.items()
   _ = quickselect(edit items, 150, (a, b) => opponent.less(a, b))
   expect opponent.comparisons.size >= 300 * 300 / 8
+}
+
+test "insertion sort is driven to its very worst case" (seed: Int) {
+  var opponent = Opponent.new(70, :least_informative, seed), items = opponent.items()
+  insertion_sort(edit items, (a, b) => opponent.less(a, b))
+  expect opponent.comparisons.size == 70 * 69 / 2
+}
+
+test "merge sort is driven to its very worst case" (seed: Int) {
+  var opponent = Opponent.new(128, :least_informative, seed), items = opponent.items()
+  merge_sort(edit items, (a, b) => opponent.less(a, b))
+  expect opponent.comparisons.size == 128 * 7 - 128 + 1
+}
+
+fn merge_sort_input(seed: Int) -> List<Int> {
+  var opponent = Opponent.new(30, :least_informative, seed), items = opponent.items()
+  merge_sort(edit items, (a, b) => opponent.less(a, b))
+  opponent.input()
+}
+
+test "a seed repeats its run, and another seed finds another" {
+  expect merge_sort_input(1) == merge_sort_input(1)
+  expect merge_sort_input(1) != merge_sort_input(2)
 }
