@@ -17,6 +17,8 @@ pub type Comparison = recorded.Comparison
 // A number of items. It's limited only by what a Position can hold.
 pub type ItemCount = Int where 0 <= it <= 0xffff_ffff
 
+pub type TieSize = Int where it >= 1
+
 // An item has no `<` or `==`, so a routine can only learn about it from the opponent. Use it only
 // with the opponent that it came from.
 pub type Item { position: Position }
@@ -45,13 +47,26 @@ pub type Opponent {
 
 // Returns an opponent that decides the order of its items only as it's asked. The same
 // arguments and questions always get the same answers, and another seed may get other ones.
-pub fn Opponent.new(size: ItemCount, strategy: Strategy, seed: Int = 0) -> Opponent {
+//
+// The items are dealt at random into groups of `tie_size` that are equal to each other. One group
+// may be smaller.
+pub fn Opponent.new(
+  size: ItemCount,
+  strategy: Strategy,
+  seed: Int = 0,
+  tie_size: TieSize = 1,
+) -> Opponent {
+  claim result.size == size and result.comparisons.is_empty()
+
+  var rng = random.new(seed), keys = List.filled_by(size, position => Size(position / tie_size))
+  if tie_size > 1 { rng.shuffle(edit keys) }
+  key_count = size.ceil_div(tie_size)
   order: KeyOrder = match strategy {
-    :least_informative => :least_informative(LeastInformative.new(size, random.new(seed)))
-    :bad_pivots => :bad_pivots(BadPivots.new(size))
+    :least_informative => :least_informative(LeastInformative.new(key_count, rng))
+    :bad_pivots => :bad_pivots(BadPivots.new(key_count))
   }
 
-  Opponent { size, keys: List.filled_by(size, key => Size(key)), order }
+  Opponent { size, keys, order }
 }
 
 // Returns an opponent that answers from these integers, to repeat a run or to examine a real one.

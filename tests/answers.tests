@@ -34,19 +34,28 @@ test "after each answer, the integers give every answer so far" (
   size: SmallCount,
   strategy: Strategy,
   seed: Int,
+  tie_size: SmallCount,
   questions: List<Question>,
 ) {
-  var opponent = Opponent.new(size, strategy, seed), replies = List<Reply>()
+  var opponent = Opponent.new(size, strategy, seed, tie_size), replies = List<Reply>()
   for question in questions {
     replies.push(ask(edit opponent, question))
     input = opponent.input()
     expect questions[..replies.size].map(asked => reply_from(input, asked)) == replies
   }
 
-  expect opponent.input().sorted() == List.filled_by(size, i => i)
+  // Only one group of tied items may be short, so without ties each number appears once.
+  input = opponent.input()
+  group_sizes = List.filled_by(size.ceil_div(tie_size), rank => input.count(each => each == rank))
+  expect group_sizes.sum() == size and group_sizes.all(count => 1 <= count <= tie_size)
+  expect group_sizes.count(count => count < tie_size) <= 1
 }
 
 test "an opponent may have no items" {
   opponent = Opponent.new(0, each(Strategy.all))
   expect opponent.items().is_empty() and opponent.input().is_empty()
+}
+
+test "the largest tie size makes all the items equal" {
+  expect Opponent.new(3, each(Strategy.all), tie_size: Int.max_value()).input() == [0, 0, 0]
 }

@@ -45,3 +45,9 @@ test "a seed repeats its run, and another seed finds another" {
   expect merge_sort_input(1) == merge_sort_input(1)
   expect merge_sort_input(1) != merge_sort_input(2)
 }
+
+test "ties are worse still for a quicksort that puts them all on one side" {
+  var opponent = Opponent.new(300, each(Strategy.all), tie_size: 300), items = opponent.items()
+  quicksort(edit items, (a, b) => opponent.less(a, b))
+  expect opponent.comparisons.size >= 300 * 299 / 2
+}
