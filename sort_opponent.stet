@@ -6,6 +6,8 @@ pub module
 import random
 import ./src/bad_pivots { BadPivots }
 import ./src/comparisons as recorded { reproduces }
+import ./src/counterexample
+import ./src/selection { has_rank, is_minimum, refute_rank }
 import ./src/key_order { KeyOrder }
 import ./src/least_informative { LeastInformative }
 import ./src/ranks { ranks }
@@ -13,6 +15,8 @@ import ./src/ranks { ranks }
 pub type Position = recorded.Position
 pub type Relation = recorded.Relation
 pub type Comparison = recorded.Comparison
+pub type Counterexample = counterexample.Counterexample
+pub type Mistake = counterexample.Mistake
 
 // A number of items. It's limited only by what a Position can hold.
 pub type ItemCount = Int where 0 <= it <= 0xffff_ffff
@@ -125,9 +129,72 @@ pub fn Opponent.compare(edit self, left: Item, right: Item) -> Order {
 // input order. They count up from 0 with no gaps.
 pub fn Opponent.input(self) -> List<Int> {
   claim result.size == @size and reproduces(result, @comparisons)
+  claim every value in result { 0 <= value < @size }
 
   values = @order.values()
   ranks(@keys.map(key => values[key]))
+}
+
+// Fails unless the comparisons force sorting to put this item at this rank, counting from 0. An
+// item that ties with the right one will do, unless `stable` asks for the very one that a stable
+// sort puts there.
+pub fn Opponent.check_rank(self, item: Item, rank: Size, stable: Bool = false)
+    fails Counterexample {
+  require item.position < @size, rank < @size
+
+  claim if succeeds {
+    every input: List<Int> {
+      if @fits(input) { has_rank(input, item.position, rank, stable) }
+    }
+  }
+
+  claim if fails found {
+    @fits(found.input) and not has_rank(found.input, item.position, rank, stable)
+  }
+
+  refuting = refute_rank(@comparisons, @input(), item.position, rank, stable) else return
+  input = ranks(refuting)
+  proof selection.renumbering_keeps_rank(refuting, input, item.position, rank, stable)
+  right = input.sorted_indexes((a, b) => a < b)[rank]
+  fail Counterexample { input, mistake: :wrong_item(item.position, u32(right)) }
+}
+
+// Fails unless the comparisons force this item to be a minimum, or with `stable`, the first one.
+pub fn Opponent.check_minimum(self, item: Item, stable: Bool = false) fails Counterexample {
+  claim if succeeds {
+    every input: List<Int> {
+      if @fits(input) { is_minimum(input, item.position, stable) }
+    }
+  }
+
+  claim if fails found {
+    @fits(found.input) and not is_minimum(found.input, item.position, stable)
+  }
+
+  @check_rank(item, 0, stable)
+}
+
+// Fails unless the comparisons force this item to be the median. Of two middle items, that's the
+// lower. For the upper one, check the rank `size / 2`.
+pub fn Opponent.check_median(self, item: Item, stable: Bool = false) fails Counterexample {
+  spec middle = (@size - 1) / 2
+
+  claim if succeeds {
+    every input: List<Int> {
+      if @fits(input) { has_rank(input, item.position, middle, stable) }
+    }
+  }
+
+  claim if fails found {
+    @fits(found.input) and not has_rank(found.input, item.position, middle, stable)
+  }
+
+  @check_rank(item, (@size - 1) / 2, stable)
+}
+
+// Whether the routine could have been running on this input, for all that it was told.
+pub spec fn Opponent.fits(self, input: [Int]) -> Bool {
+  input.size == @size and reproduces(input, @comparisons)
 }
 
 fn Opponent.decide(edit self, left: Item, right: Item) -> Order {

@@ -29,3 +29,26 @@ pub fn reply_from(input: [Int], question: Question) -> Reply {
     :compare => :order(if left < right { :less } else if left > right { :greater } else { :equal })
   }
 }
+
+// A game that's small enough to check by trying every input. Its input has one to four items.
+pub type SmallInput = List<u8> where 1 <= it.size <= 4
+pub type FewQuestions = List<Question> where it.size <= 10
+
+// Plays the questions, and returns every input that would have given the same replies. Numbers
+// below the number of items are enough for every order, with or without ties.
+pub fn inputs_that_fit(edit opponent: Opponent, questions: [Question]) -> List<List<Int>> {
+  replies = questions.map(question => ask(edit opponent, question))
+  every_list(opponent.size, opponent.size)
+    .filter(input => questions.map(question => reply_from(input, question)) == replies)
+}
+
+// Returns every list of this size whose numbers are from 0 to `end - 1`.
+pub fn every_list(size: Int, end: Int) -> List<List<Int>> {
+  if size == 0 { return [[]] }
+  every_list(size - 1, end).flat_map(start => List.filled_by(end, last => start + [last]))
+}
+
+// Returns the input's positions in the order that a stable sort gives.
+pub fn stable_order(input: [Int]) -> List<Int> {
+  List.filled_by(input.size, i => i).sorted_by(i => (input[i], i))
+}

@@ -1,0 +1,126 @@
+// Decides whether comparisons force an item to have a rank.
+//
+// Only two inputs need trying: the one where the item is as high as the comparisons allow, and the
+// one where it's as low.
+
+import ./comparisons { Comparison, Position, reproduces }
+import ./graph { Direction, Graph }
+
+// Whether sorting the input could put this item at this rank. A stable sort has no choice about it.
+pub spec fn has_rank(input: [Int], item: Position, rank: Int, stable: Bool) -> Bool {
+  item < input.size
+    and count_before(input, item, stable) <= rank
+    and count_after(input, item, stable) <= input.size - 1 - rank
+}
+
+pub spec fn count_before(input: [Int], item: Int, stable: Bool) -> Int {
+  range_list(0, input.size).count(other => must_precede(input, other, item, stable))
+}
+
+pub spec fn count_after(input: [Int], item: Int, stable: Bool) -> Int {
+  range_list(0, input.size).count(other => must_precede(input, item, other, stable))
+}
+
+pub spec fn must_precede(input: [Int], first: Int, second: Int, stable: Bool) -> Bool {
+  0 <= first < input.size
+    and 0 <= second < input.size
+    and (input[first] < input[second]
+      or (stable and input[first] == input[second] and first < second))
+}
+
+// This says directly what rank 0 should mean, as a check on `has_rank`.
+pub spec fn is_minimum(input: [Int], item: Position, stable: Bool) -> Bool {
+  item < input.size and every other, value in input {
+    if stable and other < item { value > input[item] } else { value >= input[item] }
+  }
+}
+
+pub proof fn minimum_has_rank_0(input: [Int], item: Position, stable: Bool) {
+  about is_minimum
+
+  claim is_minimum(input, item, stable) == has_rank(input, item, 0, stable)
+}
+
+// An item's rank depends only on how the values compare.
+pub proof fn renumbering_keeps_rank(a: [Int], b: [Int], item: Position, rank: Int, stable: Bool) {
+  require a.size == b.size
+  require every i in 0..a.size {
+    every j in 0..a.size { (a[i] < a[j]) == (b[i] < b[j]) }
+  }
+
+  claim has_rank(a, item, rank, stable) == has_rank(b, item, rank, stable)
+}
+
+// Returns an input that fits the comparisons and gives the item some other rank, if there is one.
+// `example` is any input that fits them.
+pub fn refute_rank(
+  comparisons: [Comparison],
+  example: [Int],
+  item: Position,
+  rank: Size,
+  stable: Bool,
+) -> List<Int>? {
+  require item < example.size, rank < example.size
+  proved require reproduces(example, comparisons)
+  proved require every value in example { 0 <= value < example.size }
+
+  claim if result is some(input) {
+    input.size == example.size
+      and reproduces(input, comparisons)
+      and not has_rank(input, item, rank, stable)
+  } else {
+    every input: List<Int> {
+      if input.size == example.size and reproduces(input, comparisons) {
+        has_rank(input, item, rank, stable)
+      }
+    }
+  }
+
+  highest = Graph.new(example.size, comparisons, :up).push(example, item, adds_ties: stable)
+  prove every input: List<Int> {
+    if input.size == example.size and reproduces(input, comparisons) {
+      count_before(input, item, stable) <= count_before(highest, item, stable)
+    }
+  }
+
+  if count_passed(highest, item, :up, stable) > rank { return highest }
+  lowest = Graph.new(example.size, comparisons, :down).push(example, item, adds_ties: stable)
+  prove every input: List<Int> {
+    if input.size == example.size and reproduces(input, comparisons) {
+      count_after(input, item, stable) <= count_after(lowest, item, stable)
+    }
+  }
+
+  if count_passed(lowest, item, :down, stable) > example.size - 1 - rank { return lowest }
+  none
+}
+
+// Counts the items that sorting has to leave behind this one, looking in the given direction.
+fn count_passed(input: [Int], item: Position, direction: Direction, stable: Bool) -> Int {
+  require item < input.size
+
+  claim result
+    == if direction is :up {
+      count_before(input, item, stable)
+    } else {
+      count_after(input, item, stable)
+    }
+
+  var count = 0
+  for other, value in input {
+    invariant if direction is :up {
+      count == range_list(0, other).count(each => must_precede(input, each, item, stable))
+    } else {
+      count == range_list(0, other).count(each => must_precede(input, item, each, stable))
+    }
+
+    is_passed = match direction {
+      :up => value < input[item] or (stable and value == input[item] and other < item)
+      :down => value > input[item] or (stable and value == input[item] and other > item)
+    }
+
+    count += Int(is_passed)
+  }
+
+  count
+}
