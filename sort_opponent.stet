@@ -4,6 +4,7 @@
 pub module
 
 import random
+import ./src/sorting { refute_order, sorts }
 import ./src/bad_pivots { BadPivots }
 import ./src/comparisons as recorded { reproduces }
 import ./src/counterexample
@@ -133,6 +134,27 @@ pub fn Opponent.input(self) -> List<Int> {
 
   values = @order.values()
   ranks(@keys.map(key => values[key]))
+}
+
+// Fails unless this lists every item once, and the comparisons force it to be in ascending order.
+// With `stable`, they also have to rule out that two tied items have changed places.
+pub fn Opponent.check_sorted(self, sorted: [Item], stable: Bool = false) fails Counterexample {
+  require sorted.all(item => item.position < @size)
+
+  spec answer = sorted.map(item => item.position)
+
+  claim if succeeds {
+    every input: List<Int> {
+      if @fits(input) { sorts(answer, input, stable) }
+    }
+  }
+
+  claim if fails found {
+    @fits(found.input) and not sorts(answer, found.input, stable)
+  }
+
+  order = sorted.map(item => item.position)
+  if refute_order(@comparisons, @input(), order, stable) is some(found) { fail found }
 }
 
 // Fails unless the comparisons force sorting to put this item at this rank, counting from 0. An

@@ -4,6 +4,12 @@ import ./comparisons { Position }
 pub type Mistake =
   // The routine chose the first item, and the second would have been right.
   | wrong_item(Position, Position)
+  // The routine put the first item just before the second, which is less.
+  | out_of_order(Position, Position)
+  // The routine put the first item just before the second, which is equal and came earlier.
+  | tie_swapped(Position, Position)
+  | repeated(Position)
+  | missing(Position)
 
 // An input that gets the same answer to every comparison, and what the routine does wrong on it.
 pub data Counterexample { input: List<Int>, mistake: Mistake }
@@ -12,6 +18,11 @@ Mistake is Shown {
   fn text(self) -> Text {
     match self {
       :wrong_item(chosen, right) => "item {chosen} is chosen in place of item {right}"
+      :out_of_order(first, second) => "item {first} is put before item {second}, which is less"
+      :tie_swapped(first, second) =>
+        "item {first} is put before item {second}, which is equal and came earlier"
+      :repeated(item) => "item {item} is listed more than once"
+      :missing(item) => "item {item} is left out"
     }
   }
 }

@@ -1,0 +1,219 @@
+// Decides whether comparisons force an order, in time proportional to their number.
+//
+// If they do, the order falls into runs of items that are known to be equal, and some item in each
+// run was compared directly with one in the run before. A longer chain between two neighboring runs
+// would have to pass through an item that belongs between them.
+
+import ./comparisons { Comparison, Position, reproduces }
+import ./counterexample { Counterexample, Mistake }
+import ./graph { Graph }
+import ./ranks { ranks }
+
+// Whether these positions list all of the input in ascending order. If it's stable, tied items also
+// have to be in their input order.
+pub spec fn sorts(order: [Position], input: [Int], stable: Bool) -> Bool {
+  has_each_once(order, input.size) and is_ascending(order, input, stable)
+}
+
+pub spec fn has_each_once(order: [Position], size: Int) -> Bool {
+  (every item in order { item < size })
+    and (every item in 0..size {
+      any listed in order { listed == item }
+    })
+    and every i in 0..order.size {
+      every j in 0..i { order[i] != order[j] }
+    }
+}
+
+pub spec fn is_ascending(order: [Position], input: [Int], stable: Bool) -> Bool {
+  every at in 1..order.size { may_precede(input, order[at - 1], order[at], stable) }
+}
+
+pub spec fn may_precede(input: [Int], first: Position, second: Position, stable: Bool) -> Bool {
+  first < input.size
+    and second < input.size
+    and if stable and first > second {
+      input[first] < input[second]
+    } else {
+      input[first] <= input[second]
+    }
+}
+
+// Returns an input that fits the comparisons and that this order doesn't sort, if there is one.
+// `example` is any input that fits them.
+pub fn refute_order(
+  comparisons: [Comparison],
+  example: [Int],
+  order: [Position],
+  stable: Bool,
+) -> Counterexample? {
+  proved require every item in order { item < example.size }
+  proved require reproduces(example, comparisons)
+  proved require every value in example { 0 <= value < example.size }
+
+  claim if result is some(found) {
+    found.input.size == example.size
+      and reproduces(found.input, comparisons)
+      and not sorts(order, found.input, stable)
+  } else {
+    every input: List<Int> {
+      if input.size == example.size and reproduces(input, comparisons) {
+        sorts(order, input, stable)
+      }
+    }
+  }
+
+  places = find_places(order, example.size) catch mistake {
+    return Counterexample { input: example, mistake }
+  }
+
+  up = Graph.new(example.size, comparisons, :up)
+  down = Graph.new(example.size, comparisons, :down)
+  doubtful = try find_doubtful(up, down, order, places, stable)
+  input = ranks(up.push(example, doubtful, adds_ties: stable))
+  mistake = find_mistake(order, input, stable) else panic("a doubtful item can pass a later one")
+  Counterexample { input, mistake }
+}
+
+// Returns where each item is in the order, and fails unless each is there exactly once.
+fn find_places(order: [Position], size: Size) -> List<Size> fails Mistake {
+  proved require every item in order { item < size }
+
+  claim succeeds == has_each_once(order, size)
+  claim if succeeds { are_places(result, order) and result.size == size }
+
+  var places = List<Size?>.filled(size, none)
+  for at, item in order {
+    invariant places.size == size
+    invariant every each, place in places {
+      if place is some(known) { known < at and order[known] == each }
+    }
+
+    invariant every done in 0..at { places[order[done]] == done }
+
+    if places[item] is not none { fail :repeated(item) }
+    places[item] = at
+  }
+
+  List.filled_by(size, item => places[item] else fail Mistake.missing(u32(item)))
+}
+
+spec fn are_places(places: [Size], order: [Position]) -> Bool {
+  every item, place in places { place < order.size and order[place] == item }
+}
+
+// Returns an item that could belong after one that follows it, or none if the order is forced.
+fn find_doubtful(
+  up: Graph,
+  down: Graph,
+  order: [Position],
+  places: [Size],
+  stable: Bool,
+) -> Position? {
+  proved require up.direction is :up, down.direction is :down, are_places(places, order)
+  proved require every item in order { item < down.links.size }
+
+  claim if result is some(item) {
+    order.has(item)
+  } else {
+    every input: List<Int> {
+      if up.allows(input) and down.allows(input) { is_ascending(order, input, stable) }
+    }
+  }
+
+  // The latest run is from `previous` to `start`.
+  var previous = 0, start = 0
+  while start < order.size {
+    invariant 0 <= previous <= start <= order.size
+    invariant every input: List<Int> {
+      if up.allows(input) and down.allows(input) {
+        (every at in 1..start { may_precede(input, order[at - 1], order[at], stable) })
+          and are_tied(order, input, previous, start)
+      }
+    }
+
+    // Whatever is known to be no higher than a run's first item has to come next, and equal it.
+    first = order[start]
+    no_higher = down.reach(first, item => places[item] >= start)
+    no_lower = up.reach(first, item => no_higher.has(item))
+    end = start + no_higher.size
+    for at in start + 1..end {
+      invariant at <= order.size
+      invariant every done in start..at { no_higher.has(order[done]) and no_lower.has(order[done]) }
+      invariant every done in start + 1..at { not stable or order[done - 1] <= order[done] }
+
+      if not no_higher.has(order[at]) { return order[at] }
+      if not no_lower.has(order[at]) { return first }
+      if stable and order[at - 1] > order[at] { return order[at - 1] }
+    }
+
+    prove every input: List<Int> {
+      if up.allows(input) and down.allows(input) { are_tied(order, input, start, end) }
+    }
+
+    if start > 0 {
+      last = order[start - 1]
+      must_rise = stable and last > first
+      if not are_linked(down, order, places, previous, start, end, must_rise) { return last }
+    }
+
+    previous = start
+    start = end
+  }
+
+  none
+}
+
+// Whether some item from `start` to `end` was found to be at least one from `previous` to `start`,
+// or with `must_rise`, to be greater.
+fn are_linked(
+  down: Graph,
+  order: [Position],
+  places: [Size],
+  previous: Size,
+  start: Size,
+  end: Size,
+  must_rise: Bool,
+) -> Bool {
+  require 0 < start < end <= order.size
+  proved require down.direction is :down, are_places(places, order)
+
+  claim every input: List<Int> {
+    if result
+        and down.allows(input)
+        and are_tied(order, input, previous, start)
+        and are_tied(order, input, start, end) {
+      input[order[start]] - input[order[start - 1]] >= Int(must_rise)
+    }
+  }
+
+  for at in start..end {
+    for link in down.links[order[at]] {
+      if previous <= places[link.to] < start and (link.is_strict or not must_rise) { return true }
+    }
+  }
+
+  false
+}
+
+spec fn are_tied(order: [Position], input: [Int], start: Int, end: Int) -> Bool {
+  0 <= start
+    and end <= order.size
+    and (every at in start..end { order[at] < input.size })
+    and every at in start..end { input[order[at]] == input[order[start]] }
+}
+
+// Returns the first two neighbors that are the wrong way round for this input.
+fn find_mistake(order: [Position], input: [Int], stable: Bool) -> Mistake? {
+  claim if result is not none { not is_ascending(order, input, stable) }
+
+  for at in 1..order.size {
+    (first, second) = (order[at - 1], order[at])
+    if input[first] > input[second] { return :out_of_order(first, second) }
+    if stable and input[first] == input[second] and first > second {
+      return :tie_swapped(first, second)
+    }
+  }
+
+  none
+}

@@ -1,0 +1,123 @@
+import sort_opponent { Counterexample, Mistake, Opponent, Strategy }
+import ../demo/routines { insertion_sort, merge_sort, quicksort }
+import ./games { FewQuestions, SmallInput, every_list, inputs_that_fit, stable_order }
+
+test "an order that happens to be right is caught if two neighbors were never compared" {
+  var opponent = Opponent.replaying([1, 2, 3])
+  [a, b, c] = opponent.items() else panic("there are three items")
+  _ = opponent.less(a, b)
+  _ = opponent.less(a, c)
+  expect opponent.check_sorted([a, b, c]) fails Counterexample {
+    input: [0, 2, 1],
+    mistake: :out_of_order(1, 2),
+  }
+
+  _ = opponent.less(c, b)
+  expect opponent.check_sorted([a, b, c], stable: true) succeeds
+}
+
+test "neighbors can be ordered through an item that ties with one of them" {
+  var opponent = Opponent.replaying([5, 5, 9])
+  [a, b, c] = opponent.items() else panic("there are three items")
+  _ = opponent.less(a, c)
+  _ = opponent.less(b, a)
+  expect opponent.check_sorted([a, b, c]) fails Counterexample { .. }
+  _ = opponent.less(a, b)
+  expect opponent.check_sorted([a, b, c], stable: true) succeeds
+  expect opponent.check_sorted([b, a, c]) succeeds
+  expect opponent.check_sorted([b, a, c], stable: true) fails Counterexample {
+    input: [0, 0, 1],
+    mistake: :tie_swapped(1, 0),
+  }
+}
+
+test "an item that's lost or repeated is caught" {
+  var opponent = Opponent.replaying([4, 4])
+  [a, b] = opponent.items() else panic("there are two items")
+  _ = opponent.compare(a, b)
+  expect opponent.check_sorted([a]) fails Counterexample { mistake: :missing(1), .. }
+  expect opponent.check_sorted([]) fails Counterexample { mistake: :missing(0), .. }
+  expect opponent.check_sorted([a, a]) fails Counterexample { mistake: :repeated(0), .. }
+  expect opponent.check_sorted([a, b, b]) fails Counterexample { mistake: :repeated(1), .. }
+}
+
+test "no item or one item is sorted without a comparison" {
+  opponent = Opponent.new(each(0, 1), each(Strategy.all))
+  expect opponent.check_sorted(opponent.items(), stable: true) succeeds
+}
+
+test "correct sorts are never accused" (size: u8, strategy: Strategy, seed: Int, ties: u8) {
+  for routine in 0..4 {
+    var opponent = Opponent.new(size % 40, strategy, seed, ties % 8 + 1), items = opponent.items()
+    match routine {
+      0 => insertion_sort(edit items, (a, b) => opponent.less(a, b))
+      1 => merge_sort(edit items, (a, b) => not opponent.at_most(b, a))
+      2 => items.sort_with((a, b) => opponent.compare(a, b) == :less)
+      else => quicksort(edit items, (a, b) => opponent.less(a, b))
+    }
+
+    expect opponent.check_sorted(items, stable: routine < 3) succeeds
+  }
+}
+
+test "a merge that takes ties from the right is caught, though the opponent had no ties" {
+  var opponent = Opponent.new(20, each(Strategy.all)), items = opponent.items()
+  merge_sort(edit items, (a, b) => opponent.at_most(a, b))
+  expect opponent.check_sorted(items) succeeds
+  opponent.check_sorted(items, stable: true) catch found {
+    // The routine really does go wrong on the integers.
+    var positions = List.filled_by(20, i => i)
+    merge_sort(edit positions, (a, b) => found.input[a] <= found.input[b])
+    expect positions == items.map(item => Int(opponent.position(item)))
+    expect positions != stable_order(found.input)
+    return
+  }
+
+  panic("the unstable merge was accepted")
+}
+
+test "a three-way quicksort is caught being unstable once there are ties" {
+  var opponent = Opponent.new(20, each(Strategy.all), tie_size: 3), items = opponent.items()
+  quicksort(edit items, (a, b) => opponent.compare(a, b) == :less)
+  expect opponent.check_sorted(items) succeeds
+  expect opponent.check_sorted(items, stable: true) fails Counterexample {
+    mistake: :tie_swapped(_, _),
+    ..,
+  }
+}
+
+fn is_right(input: [Int], order: [Int], stable: Bool) -> Bool {
+  if stable { order == stable_order(input) } else { order.map(i => input[i]).is_sorted() }
+}
+
+fn are_neighbors(order: [Int], first: Int, second: Int) -> Bool {
+  order.find(first) is some(at) and order.get(at + 1) == second
+}
+
+fn is_real(mistake: Mistake, input: [Int], order: [Int]) -> Bool {
+  match mistake {
+    :out_of_order(a, b) => are_neighbors(order, a, b) and input[a] > input[b]
+    :tie_swapped(a, b) => are_neighbors(order, a, b) and input[a] == input[b] and a > b
+    else => false
+  }
+}
+
+test "every verdict on an order agrees with trying every input" (
+  hidden: SmallInput,
+  questions: FewQuestions,
+  stable: Bool,
+) {
+  var opponent = Opponent.replaying(hidden.map(value => Int(value) % 4))
+  inputs = inputs_that_fit(edit opponent, questions)
+  items = opponent.items()
+  for order in every_list(items.size, items.size) {
+    if Set.of(order).size < items.size { continue }
+    opponent.check_sorted(order.map(i => items[i]), stable) catch found {
+      expect inputs.has(found.input) and not is_right(found.input, order, stable)
+      expect is_real(found.mistake, found.input, order)
+      continue
+    }
+
+    expect inputs.all(input => is_right(input, order, stable))
+  }
+}
