@@ -1,6 +1,9 @@
+import random
 import sort_opponent { Counterexample, Mistake, Opponent, Strategy }
 import ../demo/routines { insertion_sort, merge_sort, quicksort }
-import ./games { FewQuestions, SmallInput, every_list, inputs_that_fit, stable_order }
+import ./games {
+  FewQuestions, Operator, Question, SmallInput, ask, every_list, inputs_that_fit, stable_order,
+}
 
 test "an order that happens to be right is caught if two neighbors were never compared" {
   var opponent = Opponent.replaying([1, 2, 3])
@@ -119,5 +122,66 @@ test "every verdict on an order agrees with trying every input" (
     }
 
     expect inputs.all(input => is_right(input, order, stable))
+  }
+}
+
+// Returns, for each two items, how much greater the second is known to be: 0 if it's at least as
+// great, 1 if it's greater, and none if it may be less. This is Floyd and Warshall's algorithm.
+fn known_gaps(opponent: Opponent) -> List<List<Int?>> {
+  size = opponent.size
+  var gaps = List.filled(size, List<Int?>.filled(size, none))
+  for each in opponent.comparisons {
+    (a, b) = (each.left, each.right)
+    if each.relation is :less | :at_most | :equal {
+      gaps[a][b] = max(gaps[a][b] else 0, Int(each.relation == :less))
+    }
+
+    if each.relation is :greater | :at_least | :equal {
+      gaps[b][a] = max(gaps[b][a] else 0, Int(each.relation == :greater))
+    }
+  }
+
+  for via in 0..size {
+    for a in 0..size {
+      for b in 0..size {
+        if gaps[a][via] is some(first) and gaps[via][b] is some(second) {
+          gaps[a][b] = max(gaps[a][b] else 0, max(first, second))
+        }
+      }
+    }
+  }
+
+  gaps
+}
+
+// Larger games than those above, with long runs of ties. Checking after each question catches the
+// moment when the last missing comparison is made.
+test "an order is accepted as soon as chains connect all its neighbors" (seed: Int, stable: Bool) {
+  var rng = random.new(seed)
+  size = rng.between(2, 9)
+  hidden = List.filled_by(size, _ => rng.below(3))
+  var opponent = Opponent.replaying(hidden), order = stable_order(hidden)
+  if rng.chance(0.3) { order.swap(rng.below(size), rng.below(size)) }
+  items = opponent.items()
+  sorted = order.map(i => items[i])
+  for _ in 0..size * size {
+    operator = Operator.all[rng.below(3)]
+    _ = ask(edit opponent, Question {
+      operator,
+      left: u8(rng.below(size)),
+      right: u8(rng.below(size)),
+    })
+
+    gaps = known_gaps(opponent)
+    is_forced = List
+      .filled_by(size - 1, at => (order[at], order[at + 1]))
+      .all(((a, b)) => gaps[a][b] is some(gap) and gap >= Int(stable and a > b))
+
+    opponent.check_sorted(sorted, stable) catch found {
+      expect not is_forced and is_real(found.mistake, found.input, order)
+      continue
+    }
+
+    expect is_forced
   }
 }

@@ -1,0 +1,57 @@
+// Runs the package at sizes where a check that took quadratic time, or recursed, wouldn't finish.
+
+import sort_opponent { Item, Opponent }
+import ../demo/routines { merge_sort, quickselect, quicksort }
+
+data Unexpected { what: Text }
+
+fn confirm(is_true: Bool, what: Str) {
+  if not is_true { fail Unexpected { what } }
+}
+
+fn is_refuted(opponent: Opponent, sorted: [Item]) -> Bool {
+  opponent.check_sorted(sorted) catch _ { return true }
+  false
+}
+
+fn merge_a_million(tie_size: Int) {
+  var opponent = Opponent.new(1_000_000, :bad_pivots, tie_size: tie_size), items = opponent.items()
+  merge_sort(edit items, (a, b) => opponent.compare(a, b) == :less)
+  opponent.check_sorted(items, stable: true)
+  opponent.check_median(items[499_999], stable: true)
+}
+
+// Every item is tied to the others only through the first.
+fn tie_a_million_to_one() {
+  var opponent = Opponent.new(1_000_000, :bad_pivots, tie_size: 1_000_000)
+  items = opponent.items()
+  for item in items[..items.size - 1] { _ = opponent.compare(items[0], item) }
+  confirm(is_refuted(opponent, items), "the last item was never compared")
+  _ = opponent.compare(items[0], items[items.size - 1])
+  opponent.check_sorted(items, stable: true)
+}
+
+fn slow_quicksort() {
+  var opponent = Opponent.new(10_000, :bad_pivots), items = opponent.items()
+  quicksort(edit items, (a, b) => opponent.less(a, b))
+  confirm(opponent.comparisons.size >= 25_000_000, "quicksort takes quadratic time")
+  opponent.check_sorted(items)
+}
+
+fn least_informative() {
+  var merged = Opponent.new(8192, :least_informative), items = merged.items()
+  merge_sort(edit items, (a, b) => merged.less(a, b))
+  confirm(merged.comparisons.size == 8192 * 13 - 8191, "merge sort has its worst case")
+  merged.check_sorted(items, stable: true)
+
+  var selected = Opponent.new(3000, :least_informative), candidates = selected.items()
+  median = quickselect(edit candidates, 1499, (a, b) => selected.less(a, b))
+  selected.check_median(median)
+}
+
+fn main() {
+  for tie_size in [1, 1000] { merge_a_million(tie_size) }
+  tie_a_million_to_one()
+  slow_quicksort()
+  least_informative()
+}
