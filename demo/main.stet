@@ -1,0 +1,63 @@
+// Finds a slow input for a quicksort, a missing comparison in a median, and an unstable merge.
+
+import sort_opponent { Opponent }
+import ./routines { merge_sort, quicksort }
+
+// This never compares b with c when a is the least.
+fn hasty_median<T: Copy>(a: T, b: T, c: T, less: fn(T, T) -> Bool) -> T {
+  if less(a, b) {
+    return if less(a, c) { b } else { a }
+  }
+
+  if less(a, c) { a } else if less(b, c) { c } else { b }
+}
+
+fn quicksort_comparisons(take numbers: List<Int>) -> Int {
+  var count = 0
+  quicksort(edit numbers, (a, b) => {
+    count += 1
+    a < b
+  })
+
+  count
+}
+
+fn slow_down_quicksort() {
+  var opponent = Opponent.new(1000, :bad_pivots), items = opponent.items()
+  quicksort(edit items, (a, b) => opponent.less(a, b))
+  opponent.check_sorted(items)
+
+  slow = opponent.input()
+  scattered = List.filled_by(1000, i => i * 617 % 1000)
+  Console.print("quicksort: {quicksort_comparisons(scattered)} comparisons on scattered numbers")
+  Console.print("quicksort: {quicksort_comparisons(slow)} on the input that starts {slow[..6]}")
+}
+
+// A run takes one path through the routine, so this tries several seeds.
+fn catch_hasty_median() {
+  for seed in 0..20 {
+    var opponent = Opponent.new(3, :least_informative, seed: seed)
+    items = opponent.items()
+    median = hasty_median(items[0], items[1], items[2], (a, b) => opponent.less(a, b))
+    opponent.check_median(median) catch counterexample {
+      Console.print("median: {counterexample}")
+      return
+    }
+  }
+}
+
+// Sorting with <= in place of < gives the right order, but lets ties change places.
+fn catch_unstable_merge() {
+  var opponent = Opponent.new(6, :least_informative, tie_size: 2), items = opponent.items()
+  merge_sort(edit items, (a, b) => opponent.at_most(a, b))
+  opponent.check_sorted(items)
+  opponent.check_sorted(items, stable: true) catch counterexample {
+    Console.print("merge sort: {counterexample}")
+  }
+}
+
+fn main() {
+  slow_down_quicksort()
+  catch_hasty_median()
+  catch_unstable_merge()
+}
