@@ -9,8 +9,12 @@ const pairs = [(0, 1), (0, 2), (0, 3), (1, 2), (1, 3), (2, 3)]
 
 // Returns every list of this many numbers from 0 to 3.
 fn every_list(count: Int) -> List<List<Int>> {
-  if count == 0 { return [[]] }
-  every_list(count - 1).flat_map(start => List.filled_by(size, last => start + [last]))
+  var lists: List<List<Int>> = [[]]
+  for _ in 0..count {
+    lists = lists.flat_map(start => List.filled_by(size, last => start + [last]))
+  }
+
+  lists
 }
 
 fn play(input: [Int], questions: [Int]) -> Opponent {
