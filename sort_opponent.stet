@@ -1,17 +1,19 @@
-// An opponent for sorting and selection code. It hands a routine opaque items, answers its
-// comparisons, and records what each answer revealed.
+// An opponent for sorting and selection code. It hands a routine opaque items, and decides their
+// order only as it's asked, choosing unhelpful answers that never contradict each other. Afterward
+// it gives integers that repeat the run, and checks that the comparisons force the routine's
+// result.
 
 pub module
 
 import random
-import ./src/sorting { refute_order, sorts }
 import ./src/bad_pivots { BadPivots }
 import ./src/comparisons as recorded { reproduces }
 import ./src/counterexample
-import ./src/selection { has_rank, is_minimum, refute_rank }
 import ./src/key_order { KeyOrder }
 import ./src/least_informative { LeastInformative }
 import ./src/ranks { ranks }
+import ./src/selection { has_rank, is_minimum, refute_rank }
+import ./src/sorting { refute_order, sorts }
 
 pub type Position = recorded.Position
 pub type Relation = recorded.Relation
@@ -61,6 +63,7 @@ pub fn Opponent.new(
   seed: Int = 0,
   tie_size: TieSize = 1,
 ) -> Opponent {
+  claim every input: List<Int> { result.fits(input) == (input.size == size) }
   claim result.size == size and result.comparisons.is_empty()
 
   var rng = random.new(seed), keys = List.filled_by(size, position => Size(position / tie_size))
@@ -78,6 +81,8 @@ pub fn Opponent.new(
 pub fn Opponent.replaying(input: [Int]) -> Opponent {
   require ItemCount.of(input.size) is not none
 
+  claim result.size == input.size and result.comparisons.is_empty()
+
   Opponent {
     size: input.size,
     keys: ranks(input).map(rank => Size(rank)),
@@ -87,6 +92,8 @@ pub fn Opponent.replaying(input: [Int]) -> Opponent {
 
 // Returns the items to give to the routine, in their input order.
 pub fn Opponent.items(self) -> List<Item> {
+  claim result.size == @size and every at, item in result { item.position == at }
+
   List.filled_by(@size, position => Item { position: u32(position) })
 }
 
@@ -99,8 +106,11 @@ pub fn Opponent.position(self, item: Item) -> Position {
 
 // Answers `left < right`.
 pub fn Opponent.less(edit self, left: Item, right: Item) -> Bool {
-  claim @comparisons
-    == old @comparisons + [told(left, if result { :less } else { :at_least }, right)]
+  claim @size == old @size and @comparisons.size == old @comparisons.size + 1
+  claim every input: List<Int> {
+    @fits(input)
+      == ((old self).fits(input) and result == (input[left.position] < input[right.position]))
+  }
 
   is_less = @decide(left, right) is :less
   @comparisons.push(told(left, if is_less { :less } else { :at_least }, right))
@@ -109,8 +119,11 @@ pub fn Opponent.less(edit self, left: Item, right: Item) -> Bool {
 
 // Answers `left <= right`.
 pub fn Opponent.at_most(edit self, left: Item, right: Item) -> Bool {
-  claim @comparisons
-    == old @comparisons + [told(left, if result { :at_most } else { :greater }, right)]
+  claim @size == old @size and @comparisons.size == old @comparisons.size + 1
+  claim every input: List<Int> {
+    @fits(input)
+      == ((old self).fits(input) and result == (input[left.position] <= input[right.position]))
+  }
 
   is_at_most = @decide(left, right) is not :greater
   @comparisons.push(told(left, if is_at_most { :at_most } else { :greater }, right))
@@ -119,7 +132,12 @@ pub fn Opponent.at_most(edit self, left: Item, right: Item) -> Bool {
 
 // Answers a three-way comparison.
 pub fn Opponent.compare(edit self, left: Item, right: Item) -> Order {
-  claim @comparisons == old @comparisons + [told(left, relation_of(result), right)]
+  claim @size == old @size and @comparisons.size == old @comparisons.size + 1
+  claim every input: List<Int> {
+    @fits(input)
+      == ((old self).fits(input)
+        and result == order_of(input[left.position], input[right.position]))
+  }
 
   order = @decide(left, right)
   @comparisons.push(told(left, relation_of(order), right))
@@ -129,7 +147,7 @@ pub fn Opponent.compare(edit self, left: Item, right: Item) -> Order {
 // Returns integers that give the same answer to every comparison so far, one for each item in its
 // input order. They count up from 0 with no gaps.
 pub fn Opponent.input(self) -> List<Int> {
-  claim result.size == @size and reproduces(result, @comparisons)
+  claim @fits(result)
   claim every value in result { 0 <= value < @size }
 
   values = @order.values()
@@ -234,6 +252,10 @@ table relation_of(order: Order) -> Relation {
   :less    => :less
   :equal   => :equal
   :greater => :greater
+}
+
+spec fn order_of(left: Int, right: Int) -> Order {
+  if left < right { :less } else if left > right { :greater } else { :equal }
 }
 
 // Whether the order can no longer go against a comparison.
