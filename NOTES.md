@@ -14,3 +14,10 @@
 6. The opponent is unhelpful: it drives quicksort and insertion sort to quadratic time.
 
 ## Other rules that a user would notice
+- Which items tie is dealt from the seed before the run. Only the order of the groups is decided as questions come.
+- An item may be compared with itself. It's equal, and that counts as a comparison.
+- A check changes nothing, so a run can be checked several ways, or go on afterward.
+- Returned integers count up from 0 with no gaps. So a replay's `input()` has the order and ties of the integers that it was given, but not their values.
+- Unless stability is asked for, a counterexample has no ties that the opponent didn't have.
+- With stability, the item at a rank is the one that a stable sort puts there. So it's the first of tied minimums, and the last of tied maximums.
+- A rank that isn't below the size is the caller's bug, and panics. So does another opponent's item, if its position is out of range. Otherwise that item is taken for this opponent's item at the same position.
