@@ -84,3 +84,15 @@ test "every verdict on a rank agrees with trying every input" (
     }
   }
 }
+
+test "a routine that assumes distinct values isn't refuted with ties" (seed: Int) {
+  var opponent = Opponent.new(6, :least_informative, seed)
+  items = opponent.items()
+  for other in items[1..5] { _ = opponent.less(items[0], other) }
+  opponent.check_median(items[0]) catch found {
+    expect found.input.sorted() == [0, 1, 2, 3, 4, 5]
+    return
+  }
+
+  panic("a median was accepted though one item was never compared")
+}
