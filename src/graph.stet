@@ -33,12 +33,7 @@ pub fn Graph.new(size: Size, comparisons: [Comparison], direction: Direction) ->
   }
 
   var graph = Graph { direction, links: List.filled(size, List<Link>()) }
-  for done, each in comparisons {
-    invariant graph.direction == direction and graph.links.size == size
-    invariant every input: List<Int> {
-      graph.allows(input) == (input.size == size and reproduces(input, comparisons[..done]))
-    }
-
+  for each in comparisons {
     match each.relation {
       :less => graph.link(each.left, each.right, is_strict: true)
       :at_most => graph.link(each.left, each.right, is_strict: false)

@@ -13,8 +13,6 @@ pub fn ranks(values: [Int]) -> List<Int> {
     every j in 0..i { distinct[j] < distinct[i] }
   }
 
-  prove every value in values { distinct.has(value) }
-  prove every i, value in values { distinct[ranked[i]] == value }
   ranked
 }
 

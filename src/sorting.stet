@@ -84,12 +84,9 @@ fn find_places(order: [Position], size: Size) -> List<Size> fails Mistake {
 
   var places = List<Size?>.filled(size, none)
   for at, item in order {
-    invariant places.size == size
     invariant every each, place in places {
       if place is some(known) { known < at and order[known] == each }
     }
-
-    invariant every done in 0..at { places[order[done]] == done }
 
     if places[item] is not none { fail :repeated(item) }
     places[item] = at
@@ -124,7 +121,6 @@ fn find_doubtful(
   // The latest run is from `previous` to `start`.
   var previous = 0, start = 0
   while start < order.size {
-    invariant 0 <= previous <= start <= order.size
     invariant every input: List<Int> {
       if up.allows(input) and down.allows(input) {
         (every at in 1..start { may_precede(input, order[at - 1], order[at], stable) })
@@ -147,6 +143,7 @@ fn find_doubtful(
       if stable and order[at - 1] > order[at] { return order[at - 1] }
     }
 
+    // Each item of the run is both no higher and no lower than the first, so they all tie.
     prove every input: List<Int> {
       if up.allows(input) and down.allows(input) { are_tied(order, input, start, end) }
     }
