@@ -157,8 +157,6 @@ pub fn Opponent.input(self) -> List<Int> {
 // Fails unless this lists every item once, and the comparisons force it to be in ascending order.
 // With `stable`, they also have to rule out that two tied items have changed places.
 pub fn Opponent.check_sorted(self, sorted: [Item], stable: Bool = false) fails Counterexample {
-  require sorted.all(item => item.position < @size)
-
   spec answer = sorted.map(item => item.position)
 
   claim if succeeds {
@@ -171,7 +169,7 @@ pub fn Opponent.check_sorted(self, sorted: [Item], stable: Bool = false) fails C
     @fits(found.input) and not sorts(answer, found.input, stable)
   }
 
-  order = sorted.map(item => item.position)
+  order = sorted.map(item => @position(item))
   if refute_order(@comparisons, @input(), order, stable) is some(found) { fail found }
 }
 

@@ -1,0 +1,42 @@
+// A caller's own bugs have to panic, and not come back as a verdict on its routine.
+
+import sim
+import sort_opponent { Opponent }
+import tasks
+
+type Call = position | less | at_most | compare | sorted | rank | minimum | median
+
+// Passes an opponent of two items the item at this position of a larger one.
+fn call_with_item(call: Call, position: Int) {
+  var opponent = Opponent.replaying([1, 2])
+  own = opponent.items()[0]
+  other = Opponent.replaying([1, 2, 3]).items()[position]
+  match call {
+    :position => _ = opponent.position(other)
+    :less => _ = opponent.less(own, other)
+    :at_most => _ = opponent.at_most(other, own)
+    :compare => _ = opponent.compare(other, other)
+    :sorted => opponent.check_sorted([own, own, other]) catch _ {}
+    :rank => opponent.check_rank(other, 0) catch _ {}
+    :minimum => opponent.check_minimum(other) catch _ {}
+    :median => opponent.check_median(other) catch _ {}
+  }
+}
+
+test "another opponent's item panics only if its position is out of range" {
+  sim.allow_panics(1)
+  call = each(Call.all)
+  expect tasks.isolated(() => call_with_item(call, 1)) succeeds
+  expect tasks.isolated(() => call_with_item(call, 2)) fails tasks.StopReport { reason: :panic, .. }
+}
+
+fn check_rank_of_two(rank: Size) {
+  opponent = Opponent.replaying([1, 2])
+  opponent.check_rank(opponent.items()[0], rank) catch _ {}
+}
+
+test "a rank that isn't below the size panics" {
+  sim.allow_panics(1)
+  expect tasks.isolated(() => check_rank_of_two(1)) succeeds
+  expect tasks.isolated(() => check_rank_of_two(2)) fails tasks.StopReport { reason: :panic, .. }
+}
