@@ -11,7 +11,7 @@ import ./src/comparisons as recorded { reproduces }
 import ./src/counterexample
 import ./src/key_order { KeyOrder }
 import ./src/least_informative { LeastInformative }
-import ./src/ranks { ranks }
+import ./src/ranks { compare_alike, ranks }
 import ./src/selection { has_rank, is_minimum, refute_rank }
 import ./src/sorting { refute_order, sorts }
 
@@ -52,6 +52,13 @@ pub type Opponent {
   claim every key in @keys { key < @order.key_count() }
   claim every each in @comparisons { is_settled(each, @keys, @order) }
 
+  // A replay stays one, whatever it's asked.
+  claim every pub method {
+    every input: List<Int> {
+      if (old self).replays(input) { @replays(input) }
+    }
+  }
+
 // Returns an opponent that decides the order of its items only as it's asked. The same
 // arguments and questions always get the same answers, and another seed may get other ones.
 //
@@ -81,7 +88,7 @@ pub fn Opponent.new(
 pub fn Opponent.replaying(input: [Int]) -> Opponent {
   require ItemCount.of(input.size) is not none
 
-  claim result.size == input.size and result.comparisons.is_empty()
+  claim result.replays(input) and result.comparisons.is_empty()
 
   Opponent {
     size: input.size,
@@ -101,6 +108,8 @@ pub fn Opponent.items(self) -> List<Item> {
 pub fn Opponent.position(self, item: Item) -> Position {
   require item.position < @size
 
+  claim result == item.position
+
   item.position
 }
 
@@ -110,6 +119,10 @@ pub fn Opponent.less(edit self, left: Item, right: Item) -> Bool {
   claim every input: List<Int> {
     @fits(input)
       == ((old self).fits(input) and result == (input[left.position] < input[right.position]))
+  }
+
+  claim every input: List<Int> {
+    if (old self).replays(input) { result == (input[left.position] < input[right.position]) }
   }
 
   is_less = @decide(left, right) is :less
@@ -123,6 +136,10 @@ pub fn Opponent.at_most(edit self, left: Item, right: Item) -> Bool {
   claim every input: List<Int> {
     @fits(input)
       == ((old self).fits(input) and result == (input[left.position] <= input[right.position]))
+  }
+
+  claim every input: List<Int> {
+    if (old self).replays(input) { result == (input[left.position] <= input[right.position]) }
   }
 
   is_at_most = @decide(left, right) is not :greater
@@ -139,6 +156,12 @@ pub fn Opponent.compare(edit self, left: Item, right: Item) -> Order {
         and result == order_of(input[left.position], input[right.position]))
   }
 
+  claim every input: List<Int> {
+    if (old self).replays(input) {
+      result == order_of(input[left.position], input[right.position])
+    }
+  }
+
   order = @decide(left, right)
   @comparisons.push(told(left, relation_of(order), right))
   order
@@ -149,6 +172,9 @@ pub fn Opponent.compare(edit self, left: Item, right: Item) -> Order {
 pub fn Opponent.input(self) -> List<Int> {
   claim @fits(result)
   claim every value in result { 0 <= value < @size }
+  claim every replayed: List<Int> {
+    if @replays(replayed) { compare_alike(result, replayed) }
+  }
 
   values = @order.values()
   ranks(@keys.map(key => values[key]))
@@ -233,6 +259,11 @@ pub fn Opponent.check_median(self, item: Item, stable: Bool = false) fails Count
 // Whether the routine could have been running on this input, for all that it was told.
 pub spec fn Opponent.fits(self, input: [Int]) -> Bool {
   input.size == @size and reproduces(input, @comparisons)
+}
+
+// Whether the opponent answers every question from these integers.
+pub spec fn Opponent.replays(self, input: [Int]) -> Bool {
+  input.size == @size and @order is :by_number(_) and compare_alike(@keys, input)
 }
 
 fn Opponent.decide(edit self, left: Item, right: Item) -> Order {

@@ -1,10 +1,15 @@
+// Whether two lists have the same order and the same ties.
+pub spec fn compare_alike(a: [Int], b: [Int]) -> Bool {
+  a.size == b.size and every i in 0..a.size {
+    every j in 0..a.size { (a[i] < a[j]) == (b[i] < b[j]) }
+  }
+}
+
 // Renumbers values as 0, 1, 2 and so on, keeping their order and their ties.
 pub fn ranks(values: [Int]) -> List<Int> {
   claim result.size == values.size
   claim every rank in result { 0 <= rank < values.size }
-  claim every i in 0..values.size {
-    every j in 0..values.size { (result[i] < result[j]) == (values[i] < values[j]) }
-  }
+  claim compare_alike(result, values)
 
   var distinct = values.sorted()
   distinct.dedup()

@@ -5,6 +5,7 @@
 
 import ./comparisons { Comparison, Position, reproduces }
 import ./graph { Direction, Graph }
+import ./ranks { compare_alike }
 
 // Whether sorting the input could put this item at this rank. A stable sort has no choice about it.
 pub spec fn has_rank(input: [Int], item: Position, rank: Int, stable: Bool) -> Bool {
@@ -43,10 +44,7 @@ pub proof fn minimum_has_rank_0(input: [Int], item: Position, stable: Bool) {
 
 // An item's rank depends only on how the values compare.
 pub proof fn renumbering_keeps_rank(a: [Int], b: [Int], item: Position, rank: Int, stable: Bool) {
-  require a.size == b.size
-  require every i in 0..a.size {
-    every j in 0..a.size { (a[i] < a[j]) == (b[i] < b[j]) }
-  }
+  require compare_alike(a, b)
 
   claim has_rank(a, item, rank, stable) == has_rank(b, item, rank, stable)
 }
