@@ -11,7 +11,7 @@ import ./src/comparisons as recorded { reproduces }
 import ./src/counterexample
 import ./src/key_order { KeyOrder }
 import ./src/least_informative { LeastInformative }
-import ./src/ranks { compare_alike, ranks }
+import ./src/ranks { adds_no_ties, compare_alike, has_no_gaps, ranks }
 import ./src/selection { has_rank, is_minimum, refute_rank }
 import ./src/sorting { refute_order, sorts }
 
@@ -51,6 +51,9 @@ pub type Opponent {
   claim @keys.size == @size
   claim every key in @keys { key < @order.key_count() }
   claim every each in @comparisons { is_settled(each, @keys, @order) }
+
+  // Which items tie is settled before the run.
+  claim every pub method { @keys == old @keys }
 
   // A replay stays one, whatever it's asked.
   claim every pub method {
@@ -170,7 +173,8 @@ pub fn Opponent.compare(edit self, left: Item, right: Item) -> Order {
 // Returns integers that give the same answer to every comparison so far, one for each item in its
 // input order. They count up from 0 with no gaps.
 pub fn Opponent.input(self) -> List<Int> {
-  claim @fits(result)
+  claim @fits(result) and has_no_gaps(result)
+  claim adds_no_ties(result, @keys) and adds_no_ties(@keys, result)
   claim every value in result { 0 <= value < @size }
   claim every replayed: List<Int> {
     if @replays(replayed) { compare_alike(result, replayed) }
@@ -192,7 +196,7 @@ pub fn Opponent.check_sorted(self, sorted: [Item], stable: Bool = false) fails C
   }
 
   claim if fails found {
-    @fits(found.input) and not sorts(answer, found.input, stable)
+    @may_offer(found.input, stable) and not sorts(answer, found.input, stable)
   }
 
   order = sorted.map(item => @position(item))
@@ -213,7 +217,7 @@ pub fn Opponent.check_rank(self, item: Item, rank: Size, stable: Bool = false)
   }
 
   claim if fails found {
-    @fits(found.input) and not has_rank(found.input, item.position, rank, stable)
+    @may_offer(found.input, stable) and not has_rank(found.input, item.position, rank, stable)
   }
 
   refuting = refute_rank(@comparisons, @input(), item.position, rank, stable) else return
@@ -232,7 +236,7 @@ pub fn Opponent.check_minimum(self, item: Item, stable: Bool = false) fails Coun
   }
 
   claim if fails found {
-    @fits(found.input) and not is_minimum(found.input, item.position, stable)
+    @may_offer(found.input, stable) and not is_minimum(found.input, item.position, stable)
   }
 
   @check_rank(item, 0, stable)
@@ -250,7 +254,7 @@ pub fn Opponent.check_median(self, item: Item, stable: Bool = false) fails Count
   }
 
   claim if fails found {
-    @fits(found.input) and not has_rank(found.input, item.position, middle, stable)
+    @may_offer(found.input, stable) and not has_rank(found.input, item.position, middle, stable)
   }
 
   @check_rank(item, (@size - 1) / 2, stable)
@@ -259,6 +263,12 @@ pub fn Opponent.check_median(self, item: Item, stable: Bool = false) fails Count
 // Whether the routine could have been running on this input, for all that it was told.
 pub spec fn Opponent.fits(self, input: [Int]) -> Bool {
   input.size == @size and reproduces(input, @comparisons)
+}
+
+// Whether a check may give this input as a counterexample. It only has ties that the opponent
+// didn't have if stability was asked for.
+pub spec fn Opponent.may_offer(self, input: [Int], stable: Bool) -> Bool {
+  @fits(input) and has_no_gaps(input) and (stable or adds_no_ties(input, @keys))
 }
 
 // Whether the opponent answers every question from these integers.

@@ -58,7 +58,7 @@ pub fn BadPivots.decide(edit self, left: Size, right: Size) -> Bool {
 
 // Returns a different number for each key, in an order that agrees with all that's settled.
 pub fn BadPivots.values(self) -> List<Int> {
-  claim result.size == @key_count()
+  claim result.size == @key_count() and result.all_distinct(value => value)
   claim every low in 0..@key_count() {
     every high in 0..@key_count() {
       if @is_below(low, high) { result[low] < result[high] }

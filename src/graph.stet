@@ -1,6 +1,7 @@
 // Follows chains of recorded comparisons, to find what they force and what they leave open.
 
 import ./comparisons { Comparison, Position, Relation, reproduces }
+import ./ranks { adds_no_ties }
 
 pub table Direction | sign: Int {
   up                | 1
@@ -144,6 +145,7 @@ pub fn Graph.push(self, input: [Int], item: Position, adds_ties: Bool) -> List<I
   proved require @allows(input), every value in input { 0 <= value < input.size }
 
   claim @allows(result)
+  claim adds_ties or adds_no_ties(result, input)
   claim every other_input: List<Int> {
     if @allows(other_input) {
       every other in 0..input.size {

@@ -5,17 +5,35 @@ pub spec fn compare_alike(a: [Int], b: [Int]) -> Bool {
   }
 }
 
+// Whether every two items that tie in `changed` already did in `original`.
+pub spec fn adds_no_ties(changed: [Int], original: [Int]) -> Bool {
+  changed.size == original.size and every i in 0..changed.size {
+    every j in 0..changed.size { changed[i] != changed[j] or original[i] == original[j] }
+  }
+}
+
+// Whether the numbers count up from 0 with no gaps.
+pub spec fn has_no_gaps(numbers: [Int]) -> Bool {
+  every number in numbers { number == 0 or (number > 0 and numbers.has(number - 1)) }
+}
+
 // Renumbers values as 0, 1, 2 and so on, keeping their order and their ties.
 pub fn ranks(values: [Int]) -> List<Int> {
   claim result.size == values.size
   claim every rank in result { 0 <= rank < values.size }
-  claim compare_alike(result, values)
+  claim compare_alike(result, values) and has_no_gaps(result)
 
   var distinct = values.sorted()
   distinct.dedup()
   ranked = values.map(value => distinct.partition_point(other => other < value))
   prove every i in 0..distinct.size {
     every j in 0..i { distinct[j] < distinct[i] }
+  }
+
+  prove every i, value in values { ranked[i] < distinct.size and distinct[ranked[i]] == value }
+  prove every rank in 0..distinct.size { ranked.has(rank) } by {
+    prove values.has(distinct[rank])
+    if values.find(distinct[rank]) is some(at) { prove ranked[at] == rank }
   }
 
   ranked

@@ -5,7 +5,7 @@
 
 import ./comparisons { Comparison, Position, reproduces }
 import ./graph { Direction, Graph }
-import ./ranks { compare_alike }
+import ./ranks { adds_no_ties, compare_alike }
 
 // Whether sorting the input could put this item at this rank. A stable sort has no choice about it.
 pub spec fn has_rank(input: [Int], item: Position, rank: Int, stable: Bool) -> Bool {
@@ -66,6 +66,7 @@ pub fn refute_rank(
     input.size == example.size
       and reproduces(input, comparisons)
       and not has_rank(input, item, rank, stable)
+      and (stable or adds_no_ties(input, example))
   } else {
     every input: List<Int> {
       if input.size == example.size and reproduces(input, comparisons) {

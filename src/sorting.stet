@@ -7,7 +7,7 @@
 import ./comparisons { Comparison, Position, reproduces }
 import ./counterexample { Counterexample, Mistake }
 import ./graph { Graph }
-import ./ranks { ranks }
+import ./ranks { adds_no_ties, has_no_gaps, ranks }
 
 // Whether these positions list all of the input in ascending order. If it's stable, tied items also
 // have to be in their input order.
@@ -48,13 +48,15 @@ pub fn refute_order(
   stable: Bool,
 ) -> Counterexample? {
   proved require every item in order { item < example.size }
-  proved require reproduces(example, comparisons)
+  proved require reproduces(example, comparisons), has_no_gaps(example)
   proved require every value in example { 0 <= value < example.size }
 
   claim if result is some(found) {
     found.input.size == example.size
       and reproduces(found.input, comparisons)
       and not sorts(order, found.input, stable)
+      and has_no_gaps(found.input)
+      and (stable or adds_no_ties(found.input, example))
   } else {
     every input: List<Int> {
       if input.size == example.size and reproduces(input, comparisons) {

@@ -89,6 +89,16 @@ test "a three-way quicksort is caught being unstable once there are ties" {
   }
 }
 
+// "Not less" leaves a tie possible, but the opponent's items were all different.
+test "a sort that assumes distinct values isn't refuted with ties" {
+  var opponent = Opponent.replaying([1, 2, 3])
+  [a, b, c] = opponent.items() else panic("there are three items")
+  _ = opponent.less(b, a)
+  expect opponent.check_sorted([c, a, b]) fails Counterexample { input: [0, 1, 2], .. }
+  _ = opponent.less(c, b)
+  expect opponent.check_sorted([b, a, c]) fails Counterexample { input: [0, 1, 2], .. }
+}
+
 fn is_right(input: [Int], order: [Int], stable: Bool) -> Bool {
   if stable { order == stable_order(input) } else { order.map(i => input[i]).is_sorted() }
 }
@@ -105,6 +115,12 @@ fn is_real(mistake: Mistake, input: [Int], order: [Int]) -> Bool {
   }
 }
 
+fn has_no_new_ties(input: [Int], original: [Int]) -> Bool {
+  every i, value in input {
+    every j in 0..i { input[j] != value or original[j] == original[i] }
+  }
+}
+
 test "every verdict on an order agrees with trying every input" (
   hidden: SmallInput,
   questions: FewQuestions,
@@ -118,6 +134,7 @@ test "every verdict on an order agrees with trying every input" (
     opponent.check_sorted(order.map(i => items[i]), stable) catch found {
       expect inputs.has(found.input) and not is_right(found.input, order, stable)
       expect is_real(found.mistake, found.input, order)
+      expect stable or has_no_new_ties(found.input, opponent.input())
       continue
     }
 
