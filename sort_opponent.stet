@@ -12,8 +12,8 @@ import ./src/counterexample
 import ./src/key_order { KeyOrder }
 import ./src/least_informative { LeastInformative }
 import ./src/ranks { adds_no_ties, compare_alike, has_no_gaps, ranks }
-import ./src/selection { has_rank, is_minimum, refute_rank }
-import ./src/sorting { refute_order, sorts }
+import ./src/selection { choice_makes, has_rank, is_minimum, item_at_rank, refute_rank }
+import ./src/sorting { order_makes, refute_order, sorts }
 
 pub type Position = recorded.Position
 pub type Relation = recorded.Relation
@@ -196,7 +196,9 @@ pub fn Opponent.check_sorted(self, sorted: [Item], stable: Bool = false) fails C
   }
 
   claim if fails found {
-    @may_offer(found.input, stable) and not sorts(answer, found.input, stable)
+    @may_offer(found.input, stable)
+      and not sorts(answer, found.input, stable)
+      and order_makes(found.mistake, answer, found.input, stable)
   }
 
   order = sorted.map(item => @position(item))
@@ -217,14 +219,15 @@ pub fn Opponent.check_rank(self, item: Item, rank: Size, stable: Bool = false)
   }
 
   claim if fails found {
-    @may_offer(found.input, stable) and not has_rank(found.input, item.position, rank, stable)
+    @may_offer(found.input, stable)
+      and not has_rank(found.input, item.position, rank, stable)
+      and choice_makes(found.mistake, item.position, found.input, rank)
   }
 
   refuting = refute_rank(@comparisons, @input(), item.position, rank, stable) else return
   input = ranks(refuting)
   proof selection.renumbering_keeps_rank(refuting, input, item.position, rank, stable)
-  right = input.sorted_indexes((a, b) => a < b)[rank]
-  fail Counterexample { input, mistake: :wrong_item(item.position, u32(right)) }
+  fail Counterexample { input, mistake: :wrong_item(item.position, item_at_rank(input, rank)) }
 }
 
 // Fails unless the comparisons force this item to be a minimum, or with `stable`, the first one.
@@ -236,7 +239,9 @@ pub fn Opponent.check_minimum(self, item: Item, stable: Bool = false) fails Coun
   }
 
   claim if fails found {
-    @may_offer(found.input, stable) and not is_minimum(found.input, item.position, stable)
+    @may_offer(found.input, stable)
+      and not is_minimum(found.input, item.position, stable)
+      and choice_makes(found.mistake, item.position, found.input, 0)
   }
 
   @check_rank(item, 0, stable)
@@ -254,7 +259,9 @@ pub fn Opponent.check_median(self, item: Item, stable: Bool = false) fails Count
   }
 
   claim if fails found {
-    @may_offer(found.input, stable) and not has_rank(found.input, item.position, middle, stable)
+    @may_offer(found.input, stable)
+      and not has_rank(found.input, item.position, middle, stable)
+      and choice_makes(found.mistake, item.position, found.input, middle)
   }
 
   @check_rank(item, (@size - 1) / 2, stable)

@@ -4,6 +4,7 @@
 // one where it's as low.
 
 import ./comparisons { Comparison, Position, reproduces }
+import ./counterexample { Mistake }
 import ./graph { Direction, Graph }
 import ./ranks { adds_no_ties, compare_alike }
 
@@ -34,6 +35,11 @@ pub spec fn is_minimum(input: [Int], item: Position, stable: Bool) -> Bool {
   item < input.size and every other, value in input {
     if stable and other < item { value > input[item] } else { value >= input[item] }
   }
+}
+
+// Whether the mistake names the chosen item, and the one that a stable sort puts at this rank.
+pub spec fn choice_makes(mistake: Mistake, item: Position, input: [Int], rank: Int) -> Bool {
+  mistake is :wrong_item(chosen, right) and chosen == item and has_rank(input, right, rank, true)
 }
 
 pub proof fn minimum_has_rank_0(input: [Int], item: Position, stable: Bool) {
@@ -92,6 +98,21 @@ pub fn refute_rank(
 
   if count_passed(lowest, item, :down, stable) > example.size - 1 - rank { return lowest }
   none
+}
+
+// Returns the item that a stable sort puts at this rank.
+pub fn item_at_rank(input: [Int], rank: Size) -> Position {
+  require rank < input.size
+
+  claim has_rank(input, result, rank, true)
+
+  sorted = input.sorted_indexes((a, b) => a < b)
+  spec item = sorted[rank]
+  spec before = range_list(0, input.size).filter(other => must_precede(input, other, item, true))
+  spec after = range_list(0, input.size).filter(other => must_precede(input, item, other, true))
+  proof pigeonhole(before, other => other, sorted[..rank])
+  proof pigeonhole(after, other => other, sorted[rank + 1..])
+  u32(sorted[rank])
 }
 
 // Counts the items that sorting has to leave behind this one, looking in the given direction.

@@ -39,6 +39,33 @@ pub spec fn may_precede(input: [Int], first: Position, second: Position, stable:
     }
 }
 
+// Whether this order really makes the mistake on this input.
+pub spec fn order_makes(mistake: Mistake, order: [Position], input: [Int], stable: Bool) -> Bool {
+  match mistake {
+    :out_of_order(first, second) =>
+      are_neighbors(order, first, second, input.size) and input[first] > input[second]
+    :tie_swapped(first, second) => stable
+      and are_neighbors(order, first, second, input.size)
+      and input[first] == input[second]
+      and first > second
+    :repeated(item) => is_repeated(order, item)
+    :missing(item) => item < input.size and not order.has(item)
+    :wrong_item(_, _) => false
+  }
+}
+
+pub spec fn are_neighbors(order: [Position], first: Position, second: Position, size: Int) -> Bool {
+  first < size
+    and second < size
+    and any at in 1..order.size { order[at - 1] == first and order[at] == second }
+}
+
+pub spec fn is_repeated(order: [Position], item: Position) -> Bool {
+  any i in 0..order.size {
+    any j in 0..i { order[i] == item and order[j] == item }
+  }
+}
+
 // Returns an input that fits the comparisons and that this order doesn't sort, if there is one.
 // `example` is any input that fits them.
 pub fn refute_order(
@@ -55,6 +82,7 @@ pub fn refute_order(
     found.input.size == example.size
       and reproduces(found.input, comparisons)
       and not sorts(order, found.input, stable)
+      and order_makes(found.mistake, order, found.input, stable)
       and has_no_gaps(found.input)
       and (stable or adds_no_ties(found.input, example))
   } else {
@@ -83,6 +111,10 @@ fn find_places(order: [Position], size: Size) -> List<Size> fails Mistake {
 
   claim succeeds == has_each_once(order, size)
   claim if succeeds { are_places(result, order) and result.size == size }
+  claim if fails mistake {
+    (mistake is :repeated(item) and is_repeated(order, item))
+      or (mistake is :missing(item) and item < size and not order.has(item))
+  }
 
   var places = List<Size?>.filled(size, none)
   for at, item in order {
@@ -204,7 +236,10 @@ spec fn are_tied(order: [Position], input: [Int], start: Int, end: Int) -> Bool 
 
 // Returns the first two neighbors that are the wrong way round for this input.
 fn find_mistake(order: [Position], input: [Int], stable: Bool) -> Mistake? {
-  claim if result is not none { not is_ascending(order, input, stable) }
+  proved require every item in order { item < input.size }
+
+  claim (result is none) == is_ascending(order, input, stable)
+  claim if result is some(mistake) { order_makes(mistake, order, input, stable) }
 
   for at in 1..order.size {
     (first, second) = (order[at - 1], order[at])
