@@ -22,7 +22,7 @@ pub type Counterexample = counterexample.Counterexample
 pub type Mistake = counterexample.Mistake
 
 // A number of items. It's limited only by what a Position can hold.
-pub type ItemCount = Int where 0 <= it <= 0xffff_ffff
+pub type ItemCount = Int where 0 <= it <= recorded.max_items
 
 pub type TieSize = Int where it >= 1
 

@@ -3,6 +3,8 @@
 // Where an item is in the input. A slow run records tens of millions of these, so they're small.
 pub type Position = u32
 
+pub const max_items = 0xffff_ffff
+
 // What an answer revealed about the left item. A "no" to "is it less?" reveals only `at_least`,
 // whatever the opponent had in mind.
 pub type Relation = less | at_most | equal | at_least | greater

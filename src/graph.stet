@@ -1,6 +1,6 @@
 // Follows chains of recorded comparisons, to find what they force and what they leave open.
 
-import ./comparisons { Comparison, Position, Relation, reproduces }
+import ./comparisons { Comparison, Position, Relation, max_items, reproduces }
 import ./ranks { adds_no_ties }
 
 pub table Direction | sign: Int {
@@ -27,14 +27,53 @@ pub spec fn Graph.allows(self, input: [Int]) -> Bool {
   }
 }
 
+// Whether a link says that `high` is at least `low`, or if it's strict, greater.
+pub spec fn Graph.has_link(self, low: Position, high: Position, is_strict: Bool) -> Bool {
+  (from, to) = if @direction is :up { (low, high) } else { (high, low) }
+  from < @links.size and @links[from].has(Link { to, is_strict })
+}
+
+pub spec fn states(comparison: Comparison, low: Position, high: Position, is_strict: Bool) -> Bool {
+  rises = comparison.left == low and comparison.right == high
+  falls = comparison.left == high and comparison.right == low
+  match comparison.relation {
+    :less => rises and is_strict
+    :at_most => rises and not is_strict
+    :equal => (rises or falls) and not is_strict
+    :at_least => falls and not is_strict
+    :greater => falls and is_strict
+  }
+}
+
 pub fn Graph.new(size: Size, comparisons: [Comparison], direction: Direction) -> Graph {
+  proved require every each in comparisons { each.left < size and each.right < size }
+
+  claim never panics
   claim result.direction == direction and result.links.size == size
+  claim every low: Position {
+    every high: Position {
+      every is_strict: Bool {
+        result.has_link(low, high, is_strict)
+          == any each in comparisons { states(each, low, high, is_strict) }
+      }
+    }
+  }
+
   claim every input: List<Int> {
     result.allows(input) == (input.size == size and reproduces(input, comparisons))
   }
 
   var graph = Graph { direction, links: List.filled(size, List<Link>()) }
-  for each in comparisons {
+  for done, each in comparisons {
+    invariant every low: Position {
+      every high: Position {
+        every is_strict: Bool {
+          graph.has_link(low, high, is_strict)
+            == any at in 0..done { states(comparisons[at], low, high, is_strict) }
+        }
+      }
+    }
+
     match each.relation {
       :less => graph.link(each.left, each.right, is_strict: true)
       :at_most => graph.link(each.left, each.right, is_strict: false)
@@ -58,6 +97,15 @@ fn Graph.link(edit self, low: Position, high: Position, is_strict: Bool) {
     @allows(input) == ((old self).allows(input) and input[high] - input[low] >= Int(is_strict))
   }
 
+  claim every a: Position {
+    every b: Position {
+      every strict: Bool {
+        @has_link(a, b, strict)
+          == ((old self).has_link(a, b, strict) or (a == low and b == high and strict == is_strict))
+      }
+    }
+  }
+
   (from, to) = if @direction is :up { (low, high) } else { (high, low) }
   @links[from].push(Link { to, is_strict })
 }
@@ -71,14 +119,20 @@ pub fn Graph.reach(
   may_visit: pure fn(Position) -> Bool,
 ) -> Map<Position, Bool> {
   require start < @links.size
+  proved require every from in 0..@links.size {
+    every link in @links[from] { link.to < @links.size }
+  }
 
   claim result.has(start)
+  claim every item, _ in result { item < @links.size and (item == start or may_visit(item)) }
   claim @forces(start, result)
   claim every from, _ in result { @is_followed(from, result, may_visit) }
 
   var reached = Map.of_pairs([(start, false)]), waiting: List<Position> = [start]
   while waiting.pop() is some(from) {
     invariant every item in waiting { reached.has(item) }
+    invariant every item, _ in reached { item < @links.size and (item == start or may_visit(item)) }
+    invariant @forces(start, reached)
     invariant every item, _ in reached {
       waiting.has(item) or @is_followed(item, reached, may_visit)
     }
@@ -86,6 +140,11 @@ pub fn Graph.reach(
     was_strict = reached[from]
     for done, link in @links[from] {
       invariant reached.has(from) and every item in waiting { reached.has(item) }
+      invariant every item, _ in reached {
+        item < @links.size and (item == start or may_visit(item))
+      }
+
+      invariant @forces(start, reached)
       invariant every item, is_strict in reached {
         waiting.has(item)
           or (item == from and is_strict == was_strict)
@@ -142,8 +201,10 @@ spec fn Graph.is_followed(
 // direction. With `adds_ties`, it also draws level with every item that it can.
 pub fn Graph.push(self, input: [Int], item: Position, adds_ties: Bool) -> List<Int> {
   require item < input.size
+  proved require input.size <= max_items
   proved require @allows(input), every value in input { 0 <= value < input.size }
 
+  claim never panics
   claim @allows(result)
   claim adds_ties or adds_no_ties(result, input)
   claim every other_input: List<Int> {

@@ -3,7 +3,7 @@
 // Only two inputs need trying: the one where the item is as high as the comparisons allow, and the
 // one where it's as low.
 
-import ./comparisons { Comparison, Position, reproduces }
+import ./comparisons { Comparison, Position, max_items, reproduces }
 import ./counterexample { Mistake }
 import ./graph { Direction, Graph }
 import ./ranks { adds_no_ties, compare_alike }
@@ -65,7 +65,7 @@ pub fn refute_rank(
   stable: Bool,
 ) -> List<Int>? {
   require item < example.size, rank < example.size
-  proved require reproduces(example, comparisons)
+  proved require example.size <= max_items, reproduces(example, comparisons)
   proved require every value in example { 0 <= value < example.size }
 
   claim if result is some(input) {

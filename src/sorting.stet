@@ -4,7 +4,9 @@
 // run was compared directly with one in the run before. A longer chain between two neighboring runs
 // would have to pass through an item that belongs between them.
 
-import ./comparisons { Comparison, Position, reproduces }
+part sorting_proofs
+
+import ./comparisons { Comparison, Position, max_items, reproduces }
 import ./counterexample { Counterexample, Mistake }
 import ./graph { Graph }
 import ./ranks { adds_no_ties, has_no_gaps, ranks }
@@ -75,9 +77,11 @@ pub fn refute_order(
   stable: Bool,
 ) -> Counterexample? {
   proved require every item in order { item < example.size }
+  proved require example.size <= max_items
   proved require reproduces(example, comparisons), has_no_gaps(example)
   proved require every value in example { 0 <= value < example.size }
 
+  claim never panics
   claim if result is some(found) {
     found.input.size == example.size
       and reproduces(found.input, comparisons)
@@ -99,16 +103,26 @@ pub fn refute_order(
 
   up = Graph.new(example.size, comparisons, :up)
   down = Graph.new(example.size, comparisons, :down)
-  doubtful = try find_doubtful(up, down, order, places, stable)
-  input = ranks(up.push(example, doubtful, adds_ties: stable))
-  mistake = find_mistake(order, input, stable) else panic("a doubtful item can pass a later one")
-  Counterexample { input, mistake }
+  at = try find_doubtful(up, down, order, places, stable, proof_only(example))
+  pushed = up.push(example, order[at], adds_ties: stable)
+
+  // The item has passed all that it can, and that includes one which follows it.
+  prove every later in at + 1..order.size {
+    if can_pass(down, order[at], order[later], stable) { not is_ascending(order, pushed, stable) }
+  } by {
+    prove not may_precede(pushed, order[at], order[later], stable)
+    if is_ascending(order, pushed, stable) { ascends_throughout(order, pushed, stable, at, later) }
+  }
+
+  input = ranks(pushed)
+  Counterexample { input, mistake: find_mistake(order, input, stable) }
 }
 
 // Returns where each item is in the order, and fails unless each is there exactly once.
 fn find_places(order: [Position], size: Size) -> List<Size> fails Mistake {
-  proved require every item in order { item < size }
+  proved require size <= max_items, every item in order { item < size }
 
+  claim never panics
   claim succeeds == has_each_once(order, size)
   claim if succeeds { are_places(result, order) and result.size == size }
   claim if fails mistake {
@@ -126,26 +140,35 @@ fn find_places(order: [Position], size: Size) -> List<Size> fails Mistake {
     places[item] = at
   }
 
-  List.filled_by(size, item => places[item] else fail Mistake.missing(u32(item)))
+  known = List.filled_by(size, item => places[item] else fail Mistake.missing(u32(item)))
+  proof pigeonhole_in_range(order, item => Int(item), 0, size)
+  proof pigeonhole_in_range(known, place => place, 0, order.size)
+  known
 }
 
 spec fn are_places(places: [Size], order: [Position]) -> Bool {
-  every item, place in places { place < order.size and order[place] == item }
+  places.size == order.size
+    and (every item, place in places { place < order.size and order[place] == item })
+    and every at, item in order { item < places.size and places[item] == at }
 }
 
-// Returns an item that could belong after one that follows it, or none if the order is forced.
+// Returns the place of an item that could belong after one that follows it, or none if the order is
+// forced.
 fn find_doubtful(
   up: Graph,
   down: Graph,
   order: [Position],
   places: [Size],
   stable: Bool,
-) -> Position? {
-  proved require up.direction is :up, down.direction is :down, are_places(places, order)
-  proved require every item in order { item < down.links.size }
+  example: ProofOnly<List<Int>>,
+) -> Size? {
+  proved require up.direction is :up, up.allows(example), is_example(down, example)
+  proved require are_places(places, order), places.size == example.size
+  proved require mirrors(up, down)
 
-  claim if result is some(item) {
-    order.has(item)
+  claim never panics
+  claim if result is some(at) {
+    is_doubtful(down, order, at, stable)
   } else {
     every input: List<Int> {
       if up.allows(input) and down.allows(input) { is_ascending(order, input, stable) }
@@ -155,6 +178,9 @@ fn find_doubtful(
   // The latest run is from `previous` to `start`.
   var previous = 0, start = 0
   while start < order.size {
+    invariant 0 <= previous <= start <= order.size and (start == 0 or previous < start)
+    invariant is_closed(down, item => is_before(places, item, previous))
+    invariant is_closed(down, item => is_before(places, item, start))
     invariant every input: List<Int> {
       if up.allows(input) and down.allows(input) {
         (every at in 1..start { may_precede(input, order[at - 1], order[at], stable) })
@@ -167,15 +193,55 @@ fn find_doubtful(
     no_higher = down.reach(first, item => places[item] >= start)
     no_lower = up.reach(first, item => no_higher.has(item))
     end = start + no_higher.size
+    proof pigeonhole_in_range(no_higher.keys(), item => places[item], start, order.size)
+    prove start < end <= order.size
+    prove is_closed(down, item => is_before(places, item, start) or no_higher.has(item))
     for at in start + 1..end {
       invariant at <= order.size
       invariant every done in start..at { no_higher.has(order[done]) and no_lower.has(order[done]) }
       invariant every done in start + 1..at { not stable or order[done - 1] <= order[done] }
 
-      if not no_higher.has(order[at]) { return order[at] }
-      if not no_lower.has(order[at]) { return first }
-      if stable and order[at - 1] > order[at] { return order[at - 1] }
+      if not no_higher.has(order[at]) {
+        proof one_is_later(no_higher, places, order, start, at)
+        prove every later in at + 1..order.size {
+          if no_higher.has(order[later]) { can_pass(down, order[at], order[later], stable) }
+        } by {
+          passes_closed_set(
+            down,
+            example,
+            item => is_before(places, item, start) or no_higher.has(item),
+            order[at],
+            order[later],
+            stable,
+          )
+        }
+
+        return at
+      }
+
+      if not no_lower.has(order[at]) {
+        proof passes_closed_set(
+          down,
+          example,
+          item => is_before(places, item, start)
+            or (no_higher.has(item) and not no_lower.has(item)),
+          first,
+          order[at],
+          stable,
+        )
+        return start
+      }
+
+      if stable and order[at - 1] > order[at] {
+        proof passes_on(down, example, order[at - 1], order[at], stable)
+        return at - 1
+      }
     }
+
+    // The run has as many items as `no_higher`, so it has them all.
+    proof pigeonhole(order[start..end], item => item, no_higher.keys())
+    prove every item, _ in no_higher { is_before(places, item, end) }
+    prove is_closed(down, item => is_before(places, item, end))
 
     // Each item of the run is both no higher and no lower than the first, so they all tie.
     prove every input: List<Int> {
@@ -183,9 +249,11 @@ fn find_doubtful(
     }
 
     if start > 0 {
-      last = order[start - 1]
-      must_rise = stable and last > first
-      if not are_linked(down, order, places, previous, start, end, must_rise) { return last }
+      must_rise = stable and order[start - 1] > first
+      if not are_linked(down, order, places, previous, start, end, must_rise) {
+        proof unlinked_runs_can_pass(down, example, order, places, previous, start, end, stable)
+        return start - 1
+      }
     }
 
     previous = start
@@ -207,8 +275,9 @@ fn are_linked(
   must_rise: Bool,
 ) -> Bool {
   require 0 < start < end <= order.size
-  proved require down.direction is :down, are_places(places, order)
+  proved require down.direction is :down, are_places(places, order), places.size == down.links.size
 
+  claim result == has_link_back(down, order, places, previous, start, end, must_rise)
   claim every input: List<Int> {
     if result
         and down.allows(input)
@@ -235,11 +304,12 @@ spec fn are_tied(order: [Position], input: [Int], start: Int, end: Int) -> Bool 
 }
 
 // Returns the first two neighbors that are the wrong way round for this input.
-fn find_mistake(order: [Position], input: [Int], stable: Bool) -> Mistake? {
+fn find_mistake(order: [Position], input: [Int], stable: Bool) -> Mistake {
   proved require every item in order { item < input.size }
+  proved require not is_ascending(order, input, stable)
 
-  claim (result is none) == is_ascending(order, input, stable)
-  claim if result is some(mistake) { order_makes(mistake, order, input, stable) }
+  claim never panics
+  claim order_makes(result, order, input, stable)
 
   for at in 1..order.size {
     (first, second) = (order[at - 1], order[at])
@@ -249,5 +319,5 @@ fn find_mistake(order: [Position], input: [Int], stable: Bool) -> Mistake? {
     }
   }
 
-  none
+  panic("an order that isn't ascending has two such neighbors")
 }

@@ -1,6 +1,5 @@
-// The proofs say that a verdict on an order is right, but not that `check_sorted` always reaches
-// one: it would panic if it doubted an order and then couldn't refute it. So this checks every
-// order of four items, after everything that a routine could have learned from each pair.
+// Has the built package reach a verdict on every order of four items, after everything that a
+// routine could have learned from one question about each pair.
 
 import sort_opponent { Comparison, Opponent }
 
