@@ -73,6 +73,7 @@ pub fn Opponent.new(
   seed: Int = 0,
   tie_size: TieSize = 1,
 ) -> Opponent {
+  claim never panics
   claim every input: List<Int> { result.fits(input) == (input.size == size) }
   claim result.size == size and result.comparisons.is_empty()
 
@@ -91,6 +92,7 @@ pub fn Opponent.new(
 pub fn Opponent.replaying(input: [Int]) -> Opponent {
   require ItemCount.of(input.size) is not none
 
+  claim never panics
   claim result.replays(input) and result.comparisons.is_empty()
 
   Opponent {
@@ -102,6 +104,7 @@ pub fn Opponent.replaying(input: [Int]) -> Opponent {
 
 // Returns the items to give to the routine, in their input order.
 pub fn Opponent.items(self) -> List<Item> {
+  claim never panics
   claim result.size == @size and every at, item in result { item.position == at }
 
   List.filled_by(@size, position => Item { position: u32(position) })
@@ -111,6 +114,7 @@ pub fn Opponent.items(self) -> List<Item> {
 pub fn Opponent.position(self, item: Item) -> Position {
   require item.position < @size
 
+  claim never panics
   claim result == item.position
 
   item.position
@@ -118,6 +122,9 @@ pub fn Opponent.position(self, item: Item) -> Position {
 
 // Answers `left < right`.
 pub fn Opponent.less(edit self, left: Item, right: Item) -> Bool {
+  require left.position < @size, right.position < @size
+
+  claim never panics
   claim @size == old @size and @comparisons.size == old @comparisons.size + 1
   claim every input: List<Int> {
     @fits(input)
@@ -135,6 +142,9 @@ pub fn Opponent.less(edit self, left: Item, right: Item) -> Bool {
 
 // Answers `left <= right`.
 pub fn Opponent.at_most(edit self, left: Item, right: Item) -> Bool {
+  require left.position < @size, right.position < @size
+
+  claim never panics
   claim @size == old @size and @comparisons.size == old @comparisons.size + 1
   claim every input: List<Int> {
     @fits(input)
@@ -152,6 +162,9 @@ pub fn Opponent.at_most(edit self, left: Item, right: Item) -> Bool {
 
 // Answers a three-way comparison.
 pub fn Opponent.compare(edit self, left: Item, right: Item) -> Order {
+  require left.position < @size, right.position < @size
+
+  claim never panics
   claim @size == old @size and @comparisons.size == old @comparisons.size + 1
   claim every input: List<Int> {
     @fits(input)
@@ -173,6 +186,7 @@ pub fn Opponent.compare(edit self, left: Item, right: Item) -> Order {
 // Returns integers that give the same answer to every comparison so far, one for each item in its
 // input order. They count up from 0 with no gaps.
 pub fn Opponent.input(self) -> List<Int> {
+  claim never panics
   claim @fits(result) and has_no_gaps(result)
   claim adds_no_ties(result, @keys) and adds_no_ties(@keys, result)
   claim every value in result { 0 <= value < @size }
@@ -189,6 +203,7 @@ pub fn Opponent.input(self) -> List<Int> {
 pub fn Opponent.check_sorted(self, sorted: [Item], stable: Bool = false) fails Counterexample {
   spec answer = sorted.map(item => item.position)
 
+  claim never panics except [Opponent.positions]
   claim if succeeds {
     every input: List<Int> {
       if @fits(input) { sorts(answer, input, stable) }
@@ -201,8 +216,7 @@ pub fn Opponent.check_sorted(self, sorted: [Item], stable: Bool = false) fails C
       and order_makes(found.mistake, answer, found.input, stable)
   }
 
-  order = sorted.map(item => @position(item))
-  if refute_order(@comparisons, @input(), order, stable) is some(found) { fail found }
+  if refute_order(@comparisons, @input(), @positions(sorted), stable) is some(found) { fail found }
 }
 
 // Fails unless the comparisons force sorting to put this item at this rank, counting from 0. An
@@ -212,6 +226,7 @@ pub fn Opponent.check_rank(self, item: Item, rank: Size, stable: Bool = false)
     fails Counterexample {
   require item.position < @size, rank < @size
 
+  claim never panics
   claim if succeeds {
     every input: List<Int> {
       if @fits(input) { has_rank(input, item.position, rank, stable) }
@@ -232,6 +247,9 @@ pub fn Opponent.check_rank(self, item: Item, rank: Size, stable: Bool = false)
 
 // Fails unless the comparisons force this item to be a minimum, or with `stable`, the first one.
 pub fn Opponent.check_minimum(self, item: Item, stable: Bool = false) fails Counterexample {
+  require item.position < @size
+
+  claim never panics
   claim if succeeds {
     every input: List<Int> {
       if @fits(input) { is_minimum(input, item.position, stable) }
@@ -250,8 +268,11 @@ pub fn Opponent.check_minimum(self, item: Item, stable: Bool = false) fails Coun
 // Fails unless the comparisons force this item to be the median. Of two middle items, that's the
 // lower. For the upper one, check the rank `size / 2`.
 pub fn Opponent.check_median(self, item: Item, stable: Bool = false) fails Counterexample {
+  require item.position < @size
+
   spec middle = (@size - 1) / 2
 
+  claim never panics
   claim if succeeds {
     every input: List<Int> {
       if @fits(input) { has_rank(input, item.position, middle, stable) }
@@ -282,6 +303,10 @@ pub spec fn Opponent.may_offer(self, input: [Int], stable: Bool) -> Bool {
 pub spec fn Opponent.replays(self, input: [Int]) -> Bool {
   input.size == @size and @order is :by_number(_) and compare_alike(@keys, input)
 }
+
+// Panics if an item is out of range. As a `require` of `check_sorted`, that would get each of its
+// callers a slow-guard warning.
+fn Opponent.positions(self, items: [Item]) -> List<Position> { items.map(item => @position(item)) }
 
 fn Opponent.decide(edit self, left: Item, right: Item) -> Order {
   left_key = @keys[@position(left)]

@@ -19,6 +19,8 @@ pub type BadPivots {
     if rank is some(decided) { decided < @next_rank }
   }
 
+  claim @next_rank == @ranks.count(rank => rank is not none)
+
 pub fn BadPivots.new(key_count: Size) -> BadPivots {
   claim result.key_count() == key_count
 
@@ -38,6 +40,7 @@ pub fn BadPivots.is_below(self, low: Size, high: Size) -> Bool {
 pub fn BadPivots.decide(edit self, left: Size, right: Size) -> Bool {
   require left != right, left < @key_count(), right < @key_count()
 
+  claim never panics
   claim @key_count() == (old self).key_count()
   claim if result { @is_below(left, right) } else { @is_below(right, left) }
   claim every low in 0..@key_count() {
@@ -58,6 +61,7 @@ pub fn BadPivots.decide(edit self, left: Size, right: Size) -> Bool {
 
 // Returns a different number for each key, in an order that agrees with all that's settled.
 pub fn BadPivots.values(self) -> List<Int> {
+  claim never panics
   claim result.size == @key_count() and result.all_distinct(value => value)
   claim every low in 0..@key_count() {
     every high in 0..@key_count() {

@@ -6,6 +6,7 @@
 
 import bitset { BitSet }
 import random
+import ./comparisons { max_items }
 
 pub type LeastInformative {
   // For each key, all the keys that are known to be above it, and all that are known to be below.
@@ -14,7 +15,7 @@ pub type LeastInformative {
   // Chooses between answers that seem equally unhelpful.
   coin: random.Rng,
 }
-  claim @above.size == @below.size
+  claim @above.size == @below.size <= max_items
   claim every key in 0..@above.size {
     every other: Int {
       if @above[key].has(other) or @below[key].has(other) {
@@ -36,6 +37,8 @@ pub type LeastInformative {
   }
 
 pub fn LeastInformative.new(key_count: Size, take coin: random.Rng) -> LeastInformative {
+  require key_count <= max_items
+
   claim result.key_count() == key_count
 
   nothing_known = List.filled(key_count, BitSet.new())
@@ -51,6 +54,7 @@ pub fn LeastInformative.is_below(self, low: Size, high: Size) -> Bool { @above[l
 pub fn LeastInformative.decide(edit self, left: Size, right: Size) -> Bool {
   require left != right, left < @key_count(), right < @key_count()
 
+  claim never panics
   claim @key_count() == (old self).key_count()
   claim if result { @is_below(left, right) } else { @is_below(right, left) }
   claim every low in 0..@key_count() {
@@ -68,6 +72,7 @@ pub fn LeastInformative.decide(edit self, left: Size, right: Size) -> Bool {
 
 // Returns a different number for each key, in an order that agrees with all that's settled.
 pub fn LeastInformative.values(self) -> List<Int> {
+  claim never panics
   claim result.size == @key_count() and result.all_distinct(value => value)
   claim every low in 0..@key_count() {
     every high in 0..@key_count() {
@@ -85,14 +90,16 @@ pub fn LeastInformative.values(self) -> List<Int> {
     if @is_below(low, high) { subset_is_smaller(@below[low], @below[high], low, key_count) }
   }
 
-  List.filled_by(key_count, key => heights[key] * key_count + key)
+  // Measuring heights from the middle keeps the numbers within an Int, for any number of keys.
+  middle = key_count.ceil_div(2)
+  List.filled_by(key_count, key => (heights[key] - middle) * key_count + key)
 }
 
 // Compares two keys by the ratio of the keys below each to the keys above it, counting the key
 // itself on both sides. Returns none if the ratios are equal.
 fn LeastInformative.seems_lower(self, left: Size, right: Size) -> Bool? {
-  left_height = (@below[left].count() + 1) * (@above[right].count() + 1)
-  right_height = (@below[right].count() + 1) * (@above[left].count() + 1)
+  left_height = i128(@below[left].count() + 1) * (@above[right].count() + 1)
+  right_height = i128(@below[right].count() + 1) * (@above[left].count() + 1)
   if left_height == right_height { none } else { left_height < right_height }
 }
 
@@ -155,7 +162,7 @@ fn add_to_each(edit sets: [BitSet], chosen: BitSet, added: BitSet) {
 
 // Proofs don't know what BitSet.count returns, so this counts one key at a time.
 fn count_under(set: BitSet, end: Size) -> Int {
-  claim result == members(set, end)
+  claim result == members(set, end) and 0 <= result <= end
 
   var count = 0
   for key in 0..end { count += Int(set.has(key)) }

@@ -102,7 +102,7 @@ pub fn refute_rank(
 
 // Returns the item that a stable sort puts at this rank.
 pub fn item_at_rank(input: [Int], rank: Size) -> Position {
-  require rank < input.size
+  require rank < input.size <= max_items
 
   claim has_rank(input, result, rank, true)
 
