@@ -74,6 +74,7 @@ pub fn Opponent.new(
   tie_size: TieSize = 1,
 ) -> Opponent {
   claim never panics
+  claim terminates
   claim every input: List<Int> { result.fits(input) == (input.size == size) }
   claim result.size == size and result.comparisons.is_empty()
 
@@ -93,6 +94,7 @@ pub fn Opponent.replaying(input: [Int]) -> Opponent {
   require ItemCount.of(input.size) is not none
 
   claim never panics
+  claim terminates
   claim result.replays(input) and result.comparisons.is_empty()
 
   Opponent {
@@ -105,6 +107,7 @@ pub fn Opponent.replaying(input: [Int]) -> Opponent {
 // Returns the items to give to the routine, in their input order.
 pub fn Opponent.items(self) -> List<Item> {
   claim never panics
+  claim terminates
   claim result.size == @size and every at, item in result { item.position == at }
 
   List.filled_by(@size, position => Item { position: u32(position) })
@@ -115,6 +118,7 @@ pub fn Opponent.position(self, item: Item) -> Position {
   require item.position < @size
 
   claim never panics
+  claim terminates
   claim result == item.position
 
   item.position
@@ -125,6 +129,7 @@ pub fn Opponent.less(edit self, left: Item, right: Item) -> Bool {
   require left.position < @size, right.position < @size
 
   claim never panics
+  claim terminates
   claim @size == old @size and @comparisons.size == old @comparisons.size + 1
   claim every input: List<Int> {
     @fits(input)
@@ -145,6 +150,7 @@ pub fn Opponent.at_most(edit self, left: Item, right: Item) -> Bool {
   require left.position < @size, right.position < @size
 
   claim never panics
+  claim terminates
   claim @size == old @size and @comparisons.size == old @comparisons.size + 1
   claim every input: List<Int> {
     @fits(input)
@@ -165,6 +171,7 @@ pub fn Opponent.compare(edit self, left: Item, right: Item) -> Order {
   require left.position < @size, right.position < @size
 
   claim never panics
+  claim terminates
   claim @size == old @size and @comparisons.size == old @comparisons.size + 1
   claim every input: List<Int> {
     @fits(input)
@@ -187,6 +194,7 @@ pub fn Opponent.compare(edit self, left: Item, right: Item) -> Order {
 // input order. They count up from 0 with no gaps.
 pub fn Opponent.input(self) -> List<Int> {
   claim never panics
+  claim terminates
   claim @fits(result) and has_no_gaps(result)
   claim adds_no_ties(result, @keys) and adds_no_ties(@keys, result)
   claim every value in result { 0 <= value < @size }
@@ -204,6 +212,7 @@ pub fn Opponent.check_sorted(self, sorted: [Item], stable: Bool = false) fails C
   spec answer = sorted.map(item => item.position)
 
   claim never panics except [Opponent.positions]
+  claim terminates
   claim if succeeds {
     every input: List<Int> {
       if @fits(input) { sorts(answer, input, stable) }
@@ -227,6 +236,7 @@ pub fn Opponent.check_rank(self, item: Item, rank: Size, stable: Bool = false)
   require item.position < @size, rank < @size
 
   claim never panics
+  claim terminates
   claim if succeeds {
     every input: List<Int> {
       if @fits(input) { has_rank(input, item.position, rank, stable) }
@@ -250,6 +260,7 @@ pub fn Opponent.check_minimum(self, item: Item, stable: Bool = false) fails Coun
   require item.position < @size
 
   claim never panics
+  claim terminates
   claim if succeeds {
     every input: List<Int> {
       if @fits(input) { is_minimum(input, item.position, stable) }
@@ -273,6 +284,7 @@ pub fn Opponent.check_median(self, item: Item, stable: Bool = false) fails Count
   spec middle = (@size - 1) / 2
 
   claim never panics
+  claim terminates
   claim if succeeds {
     every input: List<Int> {
       if @fits(input) { has_rank(input, item.position, middle, stable) }

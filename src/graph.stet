@@ -130,6 +130,8 @@ pub fn Graph.reach(
 
   var reached = Map.of_pairs([(start, false)]), waiting: List<Position> = [start]
   while waiting.pop() is some(from) {
+    decreases waiting.size + visits_left(reached, @links.size)
+
     invariant every item in waiting { reached.has(item) }
     invariant every item, _ in reached { item < @links.size and (item == start or may_visit(item)) }
     invariant @forces(start, reached)
@@ -137,8 +139,11 @@ pub fn Graph.reach(
       waiting.has(item) or @is_followed(item, reached, may_visit)
     }
 
+    proof pigeonhole_in_range(reached.keys(), item => Int(item), 0, @links.size)
     was_strict = reached[from]
+    spec work_left = waiting.size + visits_left(reached, @links.size)
     for done, link in @links[from] {
+      invariant waiting.size + visits_left(reached, @links.size) <= work_left
       invariant reached.has(from) and every item in waiting { reached.has(item) }
       invariant every item, _ in reached {
         item < @links.size and (item == start or may_visit(item))
@@ -166,6 +171,11 @@ pub fn Graph.reach(
   }
 
   reached
+}
+
+// An item waits for a visit at most twice: when it's first reached, and when it turns out strict.
+spec fn visits_left(reached: Map<Position, Bool>, size: Int) -> Int {
+  2 * size - reached.size - reached.values().count(is_strict => is_strict)
 }
 
 fn is_known(reached: Map<Position, Bool>, item: Position, is_strict: Bool) -> Bool {

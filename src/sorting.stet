@@ -167,6 +167,7 @@ fn find_doubtful(
   proved require mirrors(up, down)
 
   claim never panics
+  claim terminates
   claim if result is some(at) {
     is_doubtful(down, order, at, stable)
   } else {
@@ -178,6 +179,8 @@ fn find_doubtful(
   // The latest run is from `previous` to `start`.
   var previous = 0, start = 0
   while start < order.size {
+    decreases order.size - start
+
     invariant 0 <= previous <= start <= order.size and (start == 0 or previous < start)
     invariant is_closed(down, item => is_before(places, item, previous))
     invariant is_closed(down, item => is_before(places, item, start))
