@@ -49,7 +49,9 @@ In a test, write `expect opponent.check_sorted(items) succeeds`. demo/main.stet 
 
 A check fails with a `Counterexample`, which has the `input` and the `mistake` that's made on it. Each takes `stable: true`, to ask that tied items keep their places too.
 
-**A verdict is about one run.** It says that the answer is right for every input that takes the same path through your routine. To reach other paths, try several sizes, seeds and tie sizes. In particular, `compare` never says `:equal` of two different items unless `tie_size` is over 1.
+**A verdict is about one run.** It says that the answer is right for every input that takes the same path through your routine. To reach other paths, try several sizes and tie sizes, and both strategies. In particular, `compare` never says `:equal` of two different items unless `tie_size` is over 1.
+
+Try several seeds too, with `:least_informative` or with ties. **With `:bad_pivots` and no ties, the seed changes nothing,** so every seed takes the same path.
 
 ## Strategies
 - `:least_informative` gives the answer that your routine could best have guessed. It's a heuristic that suits most routines. It takes about size² / 4 bytes, and seconds at 10,000 items.

@@ -63,7 +63,9 @@ pub type Opponent {
   }
 
 // Returns an opponent that decides the order of its items only as it's asked. The same
-// arguments and questions always get the same answers, and another seed may get other ones.
+// arguments and questions always get the same answers. The seed chooses which items tie, and with
+// `:least_informative`, between equally unhelpful answers. So with `:bad_pivots` and no ties, it
+// changes nothing.
 //
 // The items are dealt at random into groups of `tie_size` that are equal to each other. One group
 // may be smaller.
@@ -77,6 +79,7 @@ pub fn Opponent.new(
   claim terminates
   claim every input: List<Int> { result.fits(input) == (input.size == size) }
   claim result.size == size and result.comparisons.is_empty()
+  claim tie_size > 1 or result.keys.all_distinct(key => key)
 
   var rng = random.new(seed), keys = List.filled_by(size, position => Size(position / tie_size))
   if tie_size > 1 { rng.shuffle(edit keys) }
