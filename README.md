@@ -60,7 +60,7 @@ Try several seeds too, with `:least_informative` or with ties. **With `:bad_pivo
 | Comparisons for 1,000 items | One random input | `:least_informative` | `:bad_pivots` |
 |-|-:|-:|-:|
 | Quicksort, median of three | 10,778 | 251,500 | 251,500 |
-| Quickselect, median of three | 2,543 | 188,250 | 188,752 |
+| Quickselect of rank 500, median of three | 2,543 | 188,250 | 188,752 |
 | Insertion sort | 243,149 | 499,500 (the worst case) | 999 |
 | Merge sort | 8,709 | 8,977 (the worst case) | 8,977 |
 
