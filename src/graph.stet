@@ -64,16 +64,7 @@ pub fn Graph.new(size: Size, comparisons: [Comparison], direction: Direction) ->
   }
 
   var graph = Graph { direction, links: List.filled(size, List<Link>()) }
-  for done, each in comparisons {
-    invariant every low: Position {
-      every high: Position {
-        every is_strict: Bool {
-          graph.has_link(low, high, is_strict)
-            == any at in 0..done { states(comparisons[at], low, high, is_strict) }
-        }
-      }
-    }
-
+  for each in comparisons {
     match each.relation {
       :less => graph.link(each.left, each.right, is_strict: true)
       :at_most => graph.link(each.left, each.right, is_strict: false)

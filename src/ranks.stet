@@ -31,10 +31,7 @@ pub fn ranks(values: [Int]) -> List<Int> {
   }
 
   prove every i, value in values { ranked[i] < distinct.size and distinct[ranked[i]] == value }
-  prove every rank in 0..distinct.size { ranked.has(rank) } by {
-    prove values.has(distinct[rank])
-    if values.find(distinct[rank]) is some(at) { prove ranked[at] == rank }
-  }
+  prove every rank in 0..distinct.size { ranked.has(rank) }
 
   ranked
 }

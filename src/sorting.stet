@@ -111,7 +111,6 @@ pub fn refute_order(
     if can_pass(down, order[at], order[later], stable) { not is_ascending(order, pushed, stable) }
   } by {
     prove not may_precede(pushed, order[at], order[later], stable)
-    if is_ascending(order, pushed, stable) { ascends_throughout(order, pushed, stable, at, later) }
   }
 
   input = ranks(pushed)

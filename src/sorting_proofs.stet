@@ -114,6 +114,8 @@ proof fn unlinked_runs_can_pass(
 
   claim can_pass(down, order[start - 1], order[start], stable)
 
+  // All else moves clear of the two runs. The earlier one goes above the later one, or level with
+  // it if a tie is already wrong.
   must_rise = stable and order[start - 1] > order[start]
   moved = range_list(0, example.size).map(item => {
     place = places[item]
@@ -129,16 +131,6 @@ proof fn unlinked_runs_can_pass(
   })
 
   prove down.allows(moved)
-  passes_on(down, moved, order[start - 1], order[start], stable)
-}
-
-// In an ascending order, an item may precede all that follow it, and not just the next.
-proof fn ascends_throughout(order: [Position], input: [Int], stable: Bool, at: Int, later: Int) {
-  require is_ascending(order, input, stable), 0 <= at < later < order.size
-
-  claim may_precede(input, order[at], order[later], stable)
-
-  if at + 1 < later { ascends_throughout(order, input, stable, at, later - 1) }
 }
 
 // Whether each link down is also a link up.
