@@ -12,6 +12,9 @@
 4. Any other answer comes back with an input that reproduces the run, and on which the answer is wrong. So a correct routine is never accused.
 5. When I ask for stability, an answer that could move tied items out of their places is rejected.
 6. The opponent is unhelpful: it drives quicksort and insertion sort to quadratic time.
+7. A routine can only learn about its items by asking the opponent, and can't make new ones.
+8. A replay answers as its integers would.
+9. The mistake that a counterexample names really happens on its input.
 
 ## Other rules that a user would notice
 - Which items tie is dealt from the seed before the run. Only the order of the groups is decided as questions come.

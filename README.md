@@ -69,13 +69,19 @@ Each comparison is recorded in 12 bytes. A check takes time roughly in proportio
 ## What's proved
 For every size, strategy, seed and series of questions:
 - The opponent never contradicts itself, directly or through a chain, and `input()` reproduces every answer.
+- `replaying` answers every question as its integers would, and its `input()` has their order and their ties.
 - A check passes only if the answer is right for every list of integers that would have given the same answers. That includes stability, if you ask for it.
-- When a check of a minimum, median or rank fails, its input reproduces every answer, and the chosen item is wrong on it.
-- When `check_sorted` fails, its input reproduces every answer.
+- When a check fails, its input reproduces every answer, your routine's answer is wrong on it, and its `mistake` is true of it. So a correct routine is never accused.
+- Every call comes to an end without a panic, so a check always reaches one of those two verdicts.
+- Returned integers count up from 0 with no gaps. `input()` has exactly the opponent's ties, and with a `tie_size` of 1 there are none. A counterexample adds no ties unless you ask for stability.
 
-That an order is really wrong on its counterexample is checked on every call, and `check_sorted` would panic rather than accuse a correct routine. The proofs cover calls that don't panic.
+The proofs stop here:
+- A call does panic if you pass it an item whose position isn't below the opponent's size, or a rank that isn't, or ask it to replay 2³² integers or more. That's checked on every call. Another opponent's item isn't noticed if its position is in range.
+- For `check_sorted`, the proof leaves out the one line that looks up the items' positions. That it panics only on an item that's out of range is tested.
+- They assume that memory doesn't run out, and that Stet's own libraries keep their claims.
 
 These are only tested:
-- That the calls don't panic, when they're given their own opponent's items and a rank below its size. For `check_sorted`, that's tried on every order of four items, after any one question about each pair, and on larger random runs.
-- That the strategies are slow for the routines above, that ties come in the groups that you asked for, and that `replaying` answers as its integers would.
-- That a counterexample's `mistake` names the right items.
+- That the strategies are slow for the routines above, and that large checks finish in reasonable time.
+- That ties come in groups of the size that you asked for, and what the seed does and doesn't change.
+- That a routine can't read, compare, print or forge an item. The compiler enforces that, and a script tries each way. It doesn't hold for a routine that you give the opponent itself, which could call `position` or `input()`.
+- The words that describe a mistake, and the example above.
