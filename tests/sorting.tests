@@ -44,6 +44,25 @@ test "an item that's lost or repeated is caught" {
   expect opponent.check_sorted([a, b, b]) fails Counterexample { mistake: :repeated(1), .. }
 }
 
+// This has a bug: the last item is overwritten by the one before it.
+fn lossy_sort<T: Copy + Owned>(edit items: [T], less: fn(T, T) -> Bool) {
+  merge_sort(edit items, less)
+  items[items.size - 1] = items[items.size - 2]
+}
+
+test "a sort that loses a tied item gets integers that it doesn't sort" {
+  var opponent = Opponent.new(6, each(Strategy.all), tie_size: 2), items = opponent.items()
+  lossy_sort(edit items, (a, b) => opponent.less(a, b))
+  opponent.check_sorted(items) catch found {
+    var numbers = copy found.input
+    lossy_sort(edit numbers, (a, b) => a < b)
+    expect numbers != found.input.sorted()
+    return
+  }
+
+  panic("the lossy sort was accepted")
+}
+
 test "no item or one item is sorted without a comparison" {
   opponent = Opponent.new(each(0, 1), each(Strategy.all))
   expect opponent.check_sorted(opponent.items(), stable: true) succeeds
