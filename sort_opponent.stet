@@ -13,7 +13,7 @@ import ./src/key_order { KeyOrder }
 import ./src/least_informative { LeastInformative }
 import ./src/ranks { adds_no_ties, compare_alike, has_no_gaps, ranks }
 import ./src/selection { choice_makes, has_rank, is_minimum, item_at_rank, refute_rank }
-import ./src/sorting { order_makes, refute_order, sorts }
+import ./src/sorting { looks_sorted, order_makes, refute_order, sorts }
 
 pub type Position = recorded.Position
 pub type Relation = recorded.Relation
@@ -226,6 +226,16 @@ pub fn Opponent.check_sorted(self, sorted: [Item], stable: Bool = false) fails C
     @may_offer(found.input, stable)
       and not sorts(answer, found.input, stable)
       and order_makes(found.mistake, answer, found.input, stable)
+  }
+
+  // The routine's result only looks right on the counterexample if no integers could show its bug,
+  // or if the mistake is in the order of a tie.
+  claim if fails found {
+    if looks_sorted(answer, found.input) and found.mistake is not :tie_swapped(_, _) {
+      every input: List<Int> {
+        if @fits(input) { looks_sorted(answer, input) }
+      }
+    }
   }
 
   if refute_order(@comparisons, @input(), @positions(sorted), stable) is some(found) { fail found }

@@ -17,6 +17,14 @@ pub spec fn sorts(order: [Position], input: [Int], stable: Bool) -> Bool {
   has_each_once(order, input.size) and is_ascending(order, input, stable)
 }
 
+// Whether the integers at these positions are the input's, in ascending order. That's all that a
+// run on bare integers can show, since one of them can stand in for another that it ties with.
+pub spec fn looks_sorted(order: [Position], input: [Int]) -> Bool {
+  (every item in order { item < input.size })
+    and is_permutation(order.map(item => input[item]), input)
+    and is_ascending(order, input, false)
+}
+
 pub spec fn has_each_once(order: [Position], size: Int) -> Bool {
   (every item in order { item < size })
     and (every item in 0..size {

@@ -161,6 +161,26 @@ test "every verdict on an order agrees with trying every input" (
   }
 }
 
+fn looks_right(input: [Int], order: [Int]) -> Bool { order.map(i => input[i]) == input.sorted() }
+
+test "any list of items that can give the wrong integers does so on its counterexample" (
+  hidden: SmallInput,
+  questions: FewQuestions,
+  stable: Bool,
+) {
+  var opponent = Opponent.replaying(hidden.map(value => Int(value) % 2))
+  inputs = inputs_that_fit(edit opponent, questions)
+  items = opponent.items()
+  for order in every_list(items.size, items.size) {
+    opponent.check_sorted(order.map(i => items[i]), stable) catch found {
+      expect inputs.has(found.input)
+      if looks_right(found.input, order) and found.mistake is not :tie_swapped(_, _) {
+        expect inputs.all(input => looks_right(input, order))
+      }
+    }
+  }
+}
+
 // Returns, for each two items, how much greater the second is known to be: 0 if it's at least as
 // great, 1 if it's greater, and none if it may be less. This is Floyd and Warshall's algorithm.
 fn known_gaps(opponent: Opponent) -> List<List<Int?>> {
