@@ -3,7 +3,7 @@
 ## Open questions about the spec
 - **Which item is the median of an even number?** The spec doesn't say. It's the lower of the two middle ones here, and a routine that returns the upper one is checked by its rank.
 - **May the inputs have ties?** The spec speaks of ties, so an answer has to be right for every list of integers that fits the comparisons, including lists with repeats. "Not less" leaves a tie possible.
-- **Is an item interchangeable with one that it ties with?** For a minimum or a median, yes, unless stability is asked for. In a sorted list, no: writing one of them twice in place of both loses a record, so it's wrong, though the bare integers would look right.
+- **Is an item interchangeable with one that it ties with?** For a minimum or a median, yes, unless stability is asked for. In a sorted list, no: writing one of them twice in place of both loses a record, so it's wrong. If the comparisons showed the two to be equal, the bare integers that come back can look right.
 
 ## Rules that must always hold
 1. The opponent never contradicts an earlier answer, directly or through a chain.
@@ -15,6 +15,7 @@
 7. A routine can only learn about its items by asking the opponent, and can't make new ones.
 8. A replay answers as its integers would.
 9. The mistake that a counterexample names really happens on its input.
+10. If any integers that fit the comparisons would come out of my sort wrong, the ones that I get back do, unless the mistake is a swapped tie.
 
 ## Other rules that a user would notice
 - Which items tie is dealt from the seed before the run. Only the order of the groups is decided as questions come.

@@ -72,6 +72,7 @@ For every size, strategy, seed and series of questions:
 - `replaying` answers every question as its integers would, and its `input()` has their order and their ties.
 - A check passes only if the answer is right for every list of integers that would have given the same answers. That includes stability, if you ask for it.
 - When a check fails, its input reproduces every answer, your routine's answer is wrong on it, and its `mistake` is true of it. So a correct routine is never accused.
+- If any integers that fit the answers would come out of your sort wrong, the counterexample's do, unless its mistake is a swapped tie. Bare integers can't show that one, or an item that's repeated in place of one that it was found to equal, so use records to see those.
 - Every call comes to an end without a panic, so a check always reaches one of those two verdicts.
 - Returned integers count up from 0 with no gaps. `input()` has exactly the opponent's ties, and with a `tie_size` of 1 there are none. A counterexample adds no ties unless you ask for stability.
 

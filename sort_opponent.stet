@@ -11,6 +11,7 @@ import ./src/comparisons as recorded { reproduces }
 import ./src/counterexample
 import ./src/key_order { KeyOrder }
 import ./src/least_informative { LeastInformative }
+import ./src/lost_items { show_loss }
 import ./src/ranks { adds_no_ties, compare_alike, has_no_gaps, ranks }
 import ./src/selection { choice_makes, has_rank, is_minimum, item_at_rank, refute_rank }
 import ./src/sorting { looks_sorted, order_makes, refute_order, sorts }
@@ -238,7 +239,14 @@ pub fn Opponent.check_sorted(self, sorted: [Item], stable: Bool = false) fails C
     }
   }
 
-  if refute_order(@comparisons, @input(), @positions(sorted), stable) is some(found) { fail found }
+  example = @input()
+  order = @positions(sorted)
+  var found = refute_order(@comparisons, example, order, stable) else return
+  if found.mistake is :repeated(_) | :missing(_) {
+    found.input = show_loss(@comparisons, example, order)
+  }
+
+  fail found
 }
 
 // Fails unless the comparisons force sorting to put this item at this rank, counting from 0. An

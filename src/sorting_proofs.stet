@@ -134,7 +134,7 @@ proof fn unlinked_runs_can_pass(
 }
 
 // Whether each link down is also a link up.
-spec fn mirrors(up: Graph, down: Graph) -> Bool {
+pub spec fn mirrors(up: Graph, down: Graph) -> Bool {
   every high: Position {
     if high < down.links.size {
       every link in down.links[high] { up.has_link(link.to, high, link.is_strict) }

@@ -31,6 +31,20 @@ fn tie_a_million_to_one() {
   opponent.check_sorted(items, stable: true)
 }
 
+// The items all tie, but the sort only learns that each is at least the one before it.
+fn lose_one_of_a_million() {
+  var opponent = Opponent.new(1_000_000, :bad_pivots, tie_size: 1_000_000), items = opponent.items()
+  merge_sort(edit items, (a, b) => opponent.less(a, b))
+  items[999_999] = items[999_998]
+  opponent.check_sorted(items) catch found {
+    values = items.map(item => found.input[opponent.position(item)])
+    confirm(values != found.input.sorted(), "the integers show the loss")
+    return
+  }
+
+  fail Unexpected { what: "the loss is caught" }
+}
+
 fn slow_quicksort() {
   var opponent = Opponent.new(10_000, :bad_pivots), items = opponent.items()
   quicksort(edit items, (a, b) => opponent.less(a, b))
@@ -52,6 +66,7 @@ fn least_informative() {
 fn main() {
   for tie_size in [1, 1000] { merge_a_million(tie_size) }
   tie_a_million_to_one()
+  lose_one_of_a_million()
   slow_quicksort()
   least_informative()
 }

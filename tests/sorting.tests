@@ -63,6 +63,23 @@ test "a sort that loses a tied item gets integers that it doesn't sort" {
   panic("the lossy sort was accepted")
 }
 
+test "a repeat that stands in for a known equal doesn't hide a missing comparison" {
+  var opponent = Opponent.replaying([1, 1, 2])
+  [a, b, c] = opponent.items() else panic("there are three items")
+  _ = opponent.compare(a, b)
+  expect opponent.check_sorted([a, a, c]) fails Counterexample {
+    input: [1, 1, 0],
+    mistake: :repeated(0),
+  }
+
+  // Now no integers can show the loss, but it's still one.
+  _ = opponent.less(b, c)
+  expect opponent.check_sorted([a, a, c]) fails Counterexample {
+    input: [0, 0, 1],
+    mistake: :repeated(0),
+  }
+}
+
 test "no item or one item is sorted without a comparison" {
   opponent = Opponent.new(each(0, 1), each(Strategy.all))
   expect opponent.check_sorted(opponent.items(), stable: true) succeeds

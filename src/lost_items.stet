@@ -1,0 +1,186 @@
+// Finds integers that show the loss of an item.
+//
+// A list that repeats one item and loses another is wrong on every input. But where the two tie,
+// the integers still come out sorted, and the routine's author sees nothing wrong.
+
+part lost_items_proofs
+
+import ./comparisons { Comparison, Position, max_items, reproduces }
+import ./graph { Graph }
+import ./ranks { adds_no_ties, has_no_gaps, ranks }
+import ./sorting { has_each_once, looks_sorted, mirrors, refute_order, sorts }
+
+// Returns an input that fits the comparisons, and on which this order doesn't look sorted if there
+// is one. `example` is any input that fits them.
+pub fn show_loss(comparisons: [Comparison], example: [Int], order: [Position]) -> List<Int> {
+  proved require every item in order { item < example.size }
+  proved require example.size <= max_items
+  proved require reproduces(example, comparisons), has_no_gaps(example)
+  proved require every value in example { 0 <= value < example.size }
+
+  claim never panics
+  claim terminates
+  claim result.size == example.size and reproduces(result, comparisons)
+  claim has_no_gaps(result) and adds_no_ties(result, example)
+  claim if looks_sorted(order, result) {
+    every input: List<Int> {
+      if input.size == example.size and reproduces(input, comparisons) {
+        looks_sorted(order, input)
+      }
+    }
+  }
+
+  if not gives_sorted(order, example) { return example }
+  untied = untie(comparisons, example, order)
+  if not gives_sorted(order, untied) { return untied }
+
+  // Each repeat stands in for an item that's known to equal it. So on any input, the order gives
+  // the same integers as this one, which has each item once.
+  mended = sorted_order(untied)
+  prove every input: List<Int> {
+    if input.size == example.size and reproduces(input, comparisons) {
+      looks_sorted(order, input) == sorts(mended, input, false)
+    }
+  } by {
+    if input.size == example.size and reproduces(input, comparisons) {
+      stands_in(order, mended, untied, input)
+    }
+  }
+
+  found = refute_order(comparisons, untied, mended, stable: false) else return untied
+  found.input
+}
+
+fn gives_sorted(order: [Position], input: [Int]) -> Bool {
+  proved require every item in order { item < input.size }
+
+  claim never panics
+  claim result == looks_sorted(order, input)
+
+  values = order.map(item => input[item])
+  sorted = input.sorted()
+  prove if looks_sorted(order, input) { values == sorted } by {
+    permutation_transitive(values, input, sorted)
+    permutation_sorted(sorted, values, (a, b) => a < b)
+  }
+
+  values == sorted
+}
+
+fn sorted_order(input: [Int]) -> List<Position> {
+  proved require input.size <= max_items
+
+  claim never panics
+  claim sorts(result, input, false)
+
+  input.sorted_indexes((a, b) => a < b).map(item => u32(item))
+}
+
+// Returns an input that fits the comparisons. Either the order doesn't look sorted on it, or its
+// items only tie if they're known to be equal.
+fn untie(comparisons: [Comparison], example: [Int], order: [Position]) -> List<Int> {
+  proved require order.size == example.size <= max_items, reproduces(example, comparisons)
+  proved require every item in order { item < example.size }
+  proved require every value in example { 0 <= value < example.size }
+
+  claim never panics
+  claim terminates
+  claim result.size == example.size and reproduces(result, comparisons)
+  claim has_no_gaps(result) and adds_no_ties(result, example)
+  claim every value in result { 0 <= value < example.size }
+  claim if looks_sorted(order, result) {
+    every input: List<Int> {
+      if input.size == example.size and reproduces(input, comparisons) {
+        adds_no_ties(result, input)
+      }
+    }
+  }
+
+  up = Graph.new(example.size, comparisons, :up)
+  down = Graph.new(example.size, comparisons, :down)
+  prove mirrors(up, down)
+  numbers = number_along(up, down, example, order)
+  untied = ranks(numbers)
+  prove if looks_sorted(order, untied) { rises_through_all(order, numbers) } by {
+    lists_every_value(order, untied)
+  }
+
+  untied
+}
+
+// Goes along the order, and gives each item and its known equals the next negative number.
+fn number_along(up: Graph, down: Graph, example: [Int], order: [Position]) -> List<Int> {
+  proved require up.direction is :up, down.direction is :down, mirrors(up, down)
+  proved require up.allows(example), down.allows(example)
+  proved require order.size == example.size <= max_items
+  proved require every item in order { item < example.size }
+  proved require every value in example { 0 <= value < example.size }
+
+  claim never panics
+  claim terminates
+  claim down.allows(result) and adds_no_ties(result, example)
+  claim if rises_through_all(order, result) {
+    every input: List<Int> {
+      if up.allows(input) and down.allows(input) { adds_no_ties(result, input) }
+    }
+  }
+
+  size = example.size
+  var numbers = example.map(value => value + size)
+  for at, first in order {
+    invariant down.allows(numbers)
+    invariant every item, number in numbers {
+      number == example[item] + size or -size <= number < at - size
+    }
+
+    invariant every done in 0..at { numbers[order[done]] < 0 }
+    invariant every input: List<Int> {
+      if up.allows(input) and down.allows(input) { negative_ties_hold(numbers, input) }
+    }
+
+    if numbers[first] < 0 { continue }
+    no_higher = down.reach(first, item => numbers[item] >= 0)
+    no_lower = up.reach(first, item => no_higher.has(item))
+
+    prove every from, _ in no_higher {
+      every link in down.links[from] {
+        numbers[link.to] < 0
+          or (no_higher.has(link.to) and (no_lower.has(from) or not no_lower.has(link.to)))
+      }
+    }
+
+    // Any item that may be lower than this one is listed late or never, and lowering it shows that.
+    if no_higher.any((item, _) => not no_lower.has(item)) {
+      lowered = List.filled_by(size, item => {
+        is_late = no_higher.has(u32(item)) and not no_lower.has(u32(item))
+        if is_late { example[item] } else { numbers[item] }
+      })
+
+      prove down.allows(lowered)
+      prove not rises_through_all(order, lowered)
+      return lowered
+    }
+
+    prove every input: List<Int> {
+      if up.allows(input) and down.allows(input) {
+        every item, _ in no_higher { input[item] == input[first] }
+      }
+    }
+
+    spec before = numbers
+    equals = no_higher.keys()
+    for done, item in equals {
+      invariant numbers.size == size and every other in 0..size {
+        numbers[other] == if equals[..done].has(u32(other)) { at - size } else { before[other] }
+      }
+
+      numbers[item] = at - size
+    }
+
+    prove every other in 0..size {
+      numbers[other] == if no_higher.has(u32(other)) { at - size } else { before[other] }
+    }
+  }
+
+  numbers
+}
