@@ -61,7 +61,6 @@ fn gives_sorted(order: [Position], input: [Int]) -> Bool {
   sorted = input.sorted()
   prove if looks_sorted(order, input) { values == sorted } by {
     permutation_transitive(values, input, sorted)
-    permutation_sorted(sorted, values, (a, b) => a < b)
   }
 
   values == sorted
@@ -101,9 +100,7 @@ fn untie(comparisons: [Comparison], example: [Int], order: [Position]) -> List<I
   prove mirrors(up, down)
   numbers = number_along(up, down, example, order)
   untied = ranks(numbers)
-  prove if looks_sorted(order, untied) { rises_through_all(order, numbers) } by {
-    lists_every_value(order, untied)
-  }
+  prove if looks_sorted(order, untied) { rises_through_all(order, numbers) }
 
   untied
 }

@@ -21,14 +21,6 @@ spec fn rises_through_all(order: [Position], input: [Int]) -> Bool {
     }
 }
 
-proof fn lists_every_value(order: [Position], input: [Int]) {
-  require looks_sorted(order, input)
-
-  claim rises_through_all(order, input)
-
-  permutation_has_same_items(order.map(item => input[item]), input)
-}
-
 proof fn keeps_every_value(order: [Position], input: [Int]) {
   require has_each_once(order, input.size)
 
@@ -36,27 +28,12 @@ proof fn keeps_every_value(order: [Position], input: [Int]) {
 
   listed = order.map(item => Int(item))
   all = range_list(0, input.size)
-  prove every item in listed + all { 0 <= item < input.size }
   prove every item in 0..input.size { listed.has(item) and all.has(item) }
-  prove every item in listed + all { listed.count_of(item) == all.count_of(item) } by {
-    counts_once(listed, item)
-    counts_once(all, item)
-  }
+  prove every item in listed + all { listed.count_of(item) == all.count_of(item) }
 
   permutation_map(listed, all, item => input.get(item) else 0)
   prove listed.map(item => input.get(item) else 0) == order.map(item => input[item])
   prove all.map(item => input.get(item) else 0) == input
-}
-
-proof fn counts_once(items: [Int], item: Int) {
-  require items.all_distinct(each => each)
-
-  claim items.count_of(item) == Int(items.has(item))
-
-  if items.size > 0 {
-    count_of_last(items, item)
-    counts_once(items[..items.size - 1], item)
-  }
 }
 
 proof fn same_values(order: [Position], mended: [Position], input: [Int]) {
@@ -66,7 +43,6 @@ proof fn same_values(order: [Position], mended: [Position], input: [Int]) {
   claim every at in 0..order.size { input[order[at]] == input[mended[at]] }
 
   keeps_every_value(mended, input)
-  permutation_transitive(order.map(item => input[item]), input, mended.map(item => input[item]))
   permutation_sorted(
     order.map(item => input[item]),
     mended.map(item => input[item]),
