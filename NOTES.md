@@ -4,6 +4,7 @@
 - **Which item is the median of an even number?** The spec doesn't say. It's the lower of the two middle ones here, and a routine that returns the upper one is checked by its rank.
 - **May the inputs have ties?** The spec speaks of ties, so an answer has to be right for every list of integers that fits the comparisons, including lists with repeats. "Not less" leaves a tie possible.
 - **Is an item interchangeable with one that it ties with?** For a minimum or a median, yes, unless stability is asked for. In a sorted list, no: writing one of them twice in place of both loses a record, so it's wrong. If the comparisons showed the two to be equal, the bare integers that come back can look right.
+- **Should an opponent refuse another opponent's items?** Today an item is only a position, so checking with the wrong opponent accuses a correct routine, and doesn't panic. To tell opponents apart, each would need a random id, so every user would have to grant the package a port, and a replay could no longer take the first run's items.
 
 ## Rules that must always hold
 1. The opponent never contradicts an earlier answer, directly or through a chain.
@@ -12,7 +13,7 @@
 4. Any other answer comes back with an input that reproduces the run, and on which the answer is wrong. So a correct routine is never accused.
 5. When I ask for stability, an answer that could move tied items out of their places is rejected.
 6. The opponent is unhelpful: it drives quicksort and insertion sort to quadratic time.
-7. A routine can only learn about its items by asking the opponent, and can't make new ones.
+7. A routine that holds no opponent can only learn about its items by comparing them, and can't make new ones.
 8. A replay answers as its integers would.
 9. The mistake that a counterexample names really happens on its input.
 10. If any integers that fit the comparisons would come out of my sort wrong, the ones that I get back do, unless the mistake is a swapped tie.

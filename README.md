@@ -77,12 +77,13 @@ For every size, strategy, seed and series of questions:
 - Returned integers count up from 0 with no gaps. `input()` has exactly the opponent's ties, and with a `tie_size` of 1 there are none. A counterexample adds no ties unless you ask for stability.
 
 The proofs stop here:
-- A call does panic if you pass it an item whose position isn't below the opponent's size, or a rank that isn't, or ask it to replay 2³² integers or more. That's checked on every call. Another opponent's item isn't noticed if its position is in range.
+- A call does panic if you pass it an item whose position isn't below the opponent's size, or a rank that isn't, or ask it to replay 2³² integers or more. That's checked on every call.
+- Another opponent's item isn't noticed if its position is in range. A verdict only counts the answers of the opponent that you check with, so checking with the wrong one can accuse a correct routine.
 - For `check_sorted`, the proof leaves out the one line that looks up the items' positions. That it panics only on an item that's out of range is tested.
 - They assume that memory doesn't run out, and that Stet's own libraries keep their claims.
 
 These are only tested:
 - That the strategies are slow for the routines above, and that large checks finish in reasonable time.
 - That ties come in groups of the size that you asked for, and what the seed does and doesn't change.
-- That a routine can't read, compare, print or forge an item. The compiler enforces that, and a script tries each way. It doesn't hold for a routine that you give the opponent itself, which could call `position` or `input()`.
+- That a routine with no opponent can't read, compare or forge an item, or print one except by `trace`. The compiler enforces that, and a script tries each way. A routine that's given an opponent, or makes its own, can read positions and make items. That can't get it a pass, but the returned integers may not repeat its run.
 - The words that describe a mistake, and the example above.

@@ -27,7 +27,7 @@ pub type ItemCount = Int where 0 <= it <= recorded.max_items
 
 pub type TieSize = Int where it >= 1
 
-// An item has no `<` or `==`, so a routine can only learn about it from the opponent. Use it only
+// An item has no `<` or `==`, so a routine can only learn about it from an opponent. Use it only
 // with the opponent that it came from.
 pub type Item { position: Position }
 

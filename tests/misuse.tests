@@ -1,7 +1,7 @@
 // A caller's own bugs have to panic, and not come back as a verdict on its routine.
 
 import sim
-import sort_opponent { Opponent }
+import sort_opponent { Counterexample, Opponent }
 import tasks
 
 type Call = position | less | at_most | compare | sorted | rank | minimum | median
@@ -39,4 +39,14 @@ test "a rank that isn't below the size panics" {
   sim.allow_panics(1)
   expect tasks.isolated(() => check_rank_of_two(1)) succeeds
   expect tasks.isolated(() => check_rank_of_two(2)) fails tasks.StopReport { reason: :panic, .. }
+}
+
+// Items don't know which opponent they came from, so a routine can use one of its own.
+test "what another opponent says about an item counts for nothing" {
+  opponent = Opponent.replaying([3, 1, 2])
+  var twin = Opponent.replaying([3, 1, 2]), items = opponent.items()
+  items.sort_with((a, b) => twin.less(a, b))
+  expect items.map(item => twin.position(item)) == [1, 2, 0]
+  expect twin.check_sorted(items) succeeds
+  expect opponent.check_sorted(items) fails Counterexample { .. }
 }
