@@ -79,7 +79,6 @@ For every size, strategy, seed and series of questions:
 The proofs stop here:
 - A call does panic if you pass it an item whose position isn't below the opponent's size, or a rank that isn't, or ask it to replay 2³² integers or more. That's checked on every call.
 - Another opponent's item isn't noticed if its position is in range. A verdict only counts the answers of the opponent that you check with, so checking with the wrong one can accuse a correct routine.
-- For `check_sorted`, the proof leaves out the one line that looks up the items' positions. That it panics only on an item that's out of range is tested.
 - They assume that memory doesn't run out, and that Stet's own libraries keep their claims.
 
 These are only tested:
