@@ -53,8 +53,10 @@ A check fails with a `Counterexample`, which has the `input` and the `mistake` t
 
 Try several seeds too, with `:least_informative` or with ties. **With `:bad_pivots` and no ties, the seed changes nothing,** so every seed takes the same path.
 
+Some paths are never taken, whatever the seed, since they need a helpful answer. To cover them all at a small size, use `Opponent.replaying` on every input.
+
 ## Strategies
-- `:least_informative` gives the answer that your routine could best have guessed. It's a heuristic that suits most routines. It takes about size² / 4 bytes, and seconds at 10,000 items.
+- `:least_informative` gives the answer that your routine could best have guessed. It's a heuristic, and barely slows some routines, such as heapsort. It takes about size² / 4 bytes. At 10,000 items a merge sort takes seconds, and a quadratic run can take over a minute.
 - `:bad_pivots` is McIlroy's adversary for quicksort and quickselect. It takes constant time for each comparison, so it can play a million items. It's easy on routines that look for sorted runs.
 
 | Comparisons for 1,000 items | One random input | `:least_informative` | `:bad_pivots` |
