@@ -1,11 +1,7 @@
 # Notes
 
 ## Open questions about the spec
-- **Which item is the median of an even number?** The spec doesn't say. It's the lower of the two middle ones here, and a routine that returns the upper one is checked by its rank.
-- **May the inputs have ties?** The spec speaks of ties, so an answer has to be right for every list of integers that fits the comparisons, including lists with repeats. "Not less" leaves a tie possible.
-- **Is an item interchangeable with one that it ties with?** For a minimum or a median, yes, unless stability is asked for. In a sorted list, no: writing one of them twice in place of both loses a record, so it's wrong. If the comparisons showed the two to be equal, the bare integers that come back can look right.
-- **Should an opponent refuse another opponent's items?** Today an item is only a position, so checking with the wrong opponent accuses a correct routine, and doesn't panic. To tell opponents apart, each would need a random id, so every user would have to grant the package a port, and a replay could no longer take the first run's items.
-- **Should ties be decided as they're asked about, too?** The spec says that the order is decided only as it's asked. Here the caller chooses a tie size, and the seed deals the ties before the run, so a bug that needs two particular items to tie can take several seeds to find. The alternative is a strategy that chooses when to answer "equal".
+None.
 
 ## Rules that must always hold
 1. The opponent never contradicts an earlier answer, directly or through a chain.
@@ -14,15 +10,31 @@
 4. Any other answer comes back with an input that reproduces the run, and on which the answer is wrong. So a correct routine is never accused.
 5. When I ask for stability, an answer that could move tied items out of their places is rejected.
 6. The opponent is unhelpful: with no ties, both strategies drive quicksort to quadratic time, and `:least_informative` does the same to insertion sort.
-7. A routine that holds no opponent can only learn about its items by comparing them, and can't make new ones.
+7. A routine that holds no opponent, and no search's run, can only learn about its items by comparing them, and can't make new ones.
 8. A replay answers as its integers would.
 9. The mistake that a counterexample names really happens on its input.
 10. If any integers that fit the comparisons would come out of my sort wrong, the ones that I get back do, unless the mistake is a swapped tie.
+11. A search never gives answers that no integers could, and the same request always gets the same result.
+12. A search's memory doesn't grow with the number of its runs.
+13. A run whose answer went unchecked never counts as right.
+
+And for a routine that depends only on its answers:
+
+14. A search runs it exactly once for each path.
+15. A search says "right" only if it's right on every list of integers of those sizes, or every list without ties if I promised that.
+16. No such list takes fewer or more comparisons than the search reports.
+17. It's wrong on a search's counterexample, which is of the smallest searched size that has one, and it takes the most comparisons on a worst case.
 
 ## Other rules that a user would notice
+- Inputs may have ties, so "not less" leaves a tie possible. Only a search can be promised that there are none.
+- For a minimum or a rank, an item that ties with the right one will do, unless stability is asked for. In a sorted list, repeating a tied item in place of another is wrong.
+- Outside a search, the seed deals the ties before the run.
 - An item may be compared with itself. It's equal, and that counts as a comparison.
 - A check changes nothing, so a run can be checked several ways, or go on afterward.
 - Returned integers count up from 0 with no gaps. So a replay's `input()` has the order and ties of the integers that it was given, but not their values.
 - Unless stability is asked for, a counterexample has no ties that the opponent didn't have.
 - With stability, the item at a rank is the one that a stable sort puts there. So it's the first of tied minimums, and the last of tied maximums.
 - A rank that isn't below the size is the caller's bug, and panics. So does another opponent's item, if its position is out of range. Otherwise that item is taken for this opponent's item at the same position.
+- A search's integers only tie where the run's answers force them to, unless they're a counterexample and stability was asked for.
+- A question is its kind of comparison and its two items, in order. So a routine that asks `b < a` on one run and `a <= b` on the next isn't repeatable, though both tell it the same.
+- A search whose runs are spent just as a size is finished gives up at the next size, if there is one.
