@@ -1,9 +1,11 @@
 // An opponent for sorting and selection code. It hands a routine opaque items, and decides their
 // order only as it's asked, choosing unhelpful answers that never contradict each other. Afterward
 // it gives integers that repeat the run, and checks that the comparisons force the routine's
-// result.
+// result. For small sizes, a Search does that for every path that the routine can take.
 
 pub module
+
+part src/search
 
 import random
 import ./src/bad_pivots { BadPivots }
@@ -12,6 +14,8 @@ import ./src/counterexample
 import ./src/key_order { KeyOrder }
 import ./src/least_informative { LeastInformative }
 import ./src/lost_items { show_loss }
+import ./src/outcome as reported
+import ./src/paths { Operator, Paths }
 import ./src/ranks { adds_no_ties, compare_alike, has_no_gaps, ranks }
 import ./src/selection { choice_makes, has_rank, is_minimum, item_at_rank, refute_rank }
 import ./src/sorting { looks_sorted, order_makes, refute_order, sorts }
@@ -21,6 +25,8 @@ pub type Relation = recorded.Relation
 pub type Comparison = recorded.Comparison
 pub type Counterexample = counterexample.Counterexample
 pub type Mistake = counterexample.Mistake
+pub type Figures = reported.Figures
+pub type Outcome = reported.Outcome
 
 // A number of items. It's limited only by what a Position can hold.
 pub type ItemCount = Int where 0 <= it <= recorded.max_items

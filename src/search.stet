@@ -1,0 +1,108 @@
+// Runs a routine once for each of its paths. Each run is a replay, and gets an ordinary check.
+
+part of sort_opponent
+
+// Says what to search. `sort` carries it out.
+pub data Search {
+  least_size: ItemCount,
+  greatest_size: ItemCount,
+  // Asks that tied items keep their places too.
+  stable: Bool = false,
+  // Promises that no input has ties, so that only distinct integers count.
+  no_ties: Bool = false,
+  // For all of the sizes together.
+  max_runs: Size = 1_000_000,
+}
+
+// Answers a routine's comparisons for one run of a search. It can't be copied, since the search
+// wouldn't hear what the copy was asked.
+pub unique type Run { opponent: Opponent, operators: List<Operator> = [] }
+
+// Answers `left < right`.
+pub fn Run.less(edit self, left: Item, right: Item) -> Bool {
+  @operators.push(:less)
+  @opponent.less(left, right)
+}
+
+// Answers `left <= right`.
+pub fn Run.at_most(edit self, left: Item, right: Item) -> Bool {
+  @operators.push(:at_most)
+  @opponent.at_most(left, right)
+}
+
+// Answers a three-way comparison.
+pub fn Run.compare(edit self, left: Item, right: Item) -> Order {
+  @operators.push(:compare)
+  @opponent.compare(left, right)
+}
+
+// Searches every path of a routine that should leave its items in ascending order. Panics if
+// there's no size to search.
+pub fn Search.sort(self, routine: fn(edit Run, edit List<Item>)) -> Outcome {
+  require @least_size <= @greatest_size
+
+  var finished = List<Figures>(), runs_left = @max_runs
+  for size in @least_size..=@greatest_size {
+    figures = @search_size(size, runs_left, routine) catch stop {
+      return match stop {
+        :wrong(counterexample) => :wrong(counterexample)
+        :out_of_runs => :gave_up(size, finished)
+        :not_repeatable => :not_repeatable(size)
+      }
+    }
+
+    runs_left -= figures.paths
+    finished.push(figures)
+  }
+
+  :right(finished)
+}
+
+type Stop = wrong(Counterexample) | out_of_runs | not_repeatable
+
+fn Search.search_size(
+  self,
+  size: ItemCount,
+  max_runs: Size,
+  routine: fn(edit Run, edit List<Item>),
+) -> Figures fails Stop {
+  var paths = Paths.new(size, allows_ties: not @no_ties)
+  var figures = Figures { size, paths: 0, fewest: 0, most: 0, worst_case: [] }
+  while figures.paths < max_runs {
+    played = play(paths.input, routine)
+    comparisons = played.opponent.comparisons
+    if not paths.expects(played.operators, comparisons) { fail :not_repeatable }
+
+    // A check only adds ties to look for an unstable answer.
+    played.opponent.check_sorted(played.answer, stable: @stable and not @no_ties) catch found {
+      fail :wrong(found)
+    }
+
+    count_path(edit figures, paths.input, comparisons.size)
+    if not paths.advance(played.operators, comparisons) { return figures }
+  }
+
+  fail :out_of_runs
+}
+
+// Counts a path that `input` takes.
+fn count_path(edit figures: Figures, input: [Int], comparisons: Size) {
+  is_first = figures.paths == 0
+  if is_first or comparisons < figures.fewest { figures.fewest = comparisons }
+  if is_first or comparisons > figures.most {
+    figures.most = comparisons
+    figures.worst_case = copy input
+  }
+
+  figures.paths += 1
+}
+
+// What a routine asked and was told in one run, and the items that it gave as its answer.
+data Played { opponent: Opponent, operators: List<Operator>, answer: List<Item> }
+
+fn play(input: [Int], routine: fn(edit Run, edit List<Item>)) -> Played {
+  var run = Run { opponent: Opponent.replaying(input) }, answer = run.opponent.items()
+  routine(edit run, edit answer)
+  Run { opponent, operators } = take run
+  Played { opponent, operators, answer }
+}
