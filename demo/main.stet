@@ -1,16 +1,7 @@
 // Finds a slow input for a quicksort, a missing comparison in a median, and an unstable merge.
 
 import sort_opponent { Opponent }
-import ./routines { merge_sort, quicksort }
-
-// This never compares b with c when a is the least.
-fn hasty_median<T: Copy>(a: T, b: T, c: T, less: fn(T, T) -> Bool) -> T {
-  if less(a, b) {
-    return if less(a, c) { b } else { a }
-  }
-
-  if less(a, c) { a } else if less(b, c) { c } else { b }
-}
+import ./routines { hasty_median, merge_sort, quicksort }
 
 fn quicksort_comparisons(take numbers: List<Int>) -> Int {
   var count = 0

@@ -56,6 +56,15 @@ pub fn quickselect<T: Copy>(edit items: [T], rank: Size, less: fn(T, T) -> Bool)
   items[rank]
 }
 
+// This never compares b with c when a is the least.
+pub fn hasty_median<T: Copy>(a: T, b: T, c: T, less: fn(T, T) -> Bool) -> T {
+  if less(a, b) {
+    return if less(a, c) { b } else { a }
+  }
+
+  if less(a, c) { a } else if less(b, c) { c } else { b }
+}
+
 // Splits the items around the median of the first, middle and last, and returns where that ends up.
 fn partition<T>(edit items: [T], less: fn(T, T) -> Bool) -> Int {
   middle = items.size / 2

@@ -2,7 +2,7 @@
 
 part of sort_opponent
 
-// Says what to search. `sort` carries it out.
+// Says what to search. `sort` or `select` carries it out.
 pub data Search {
   least_size: ItemCount,
   greatest_size: ItemCount,
@@ -13,6 +13,10 @@ pub data Search {
   // For all of the sizes together.
   max_runs: Size = 1_000_000,
 }
+
+// The item that a selection should return. Ranks count from 0, and the median of an even number is
+// the lower middle item.
+pub type Wanted = minimum | median | rank(Size)
 
 // Answers a routine's comparisons for one run of a search. It can't be copied, since the search
 // wouldn't hear what the copy was asked.
@@ -41,9 +45,32 @@ pub fn Run.compare(edit self, left: Item, right: Item) -> Order {
 pub fn Search.sort(self, routine: fn(edit Run, edit List<Item>)) -> Outcome {
   require @least_size <= @greatest_size
 
+  @search_from(@least_size, input => play_sort(input, routine))
+}
+
+// Searches every path of a routine that should return the wanted item. It skips the sizes that are
+// too small to have one, and panics if that leaves none.
+pub fn Search.select(
+  self,
+  wanted: Wanted,
+  routine: fn(edit Run, edit List<Item>) -> Item,
+) -> Outcome {
+  require @least_size <= @greatest_size, rank_of(wanted, @greatest_size) < @greatest_size
+
+  first_size = max(@least_size, if wanted is :rank(rank) { rank + 1 } else { 1 })
+  @search_from(first_size, input => play_selection(input, wanted, routine))
+}
+
+table rank_of(wanted: Wanted, size: Size) -> Size {
+  :minimum    | _ => 0
+  :median     | _ => (size - 1) / 2
+  :rank(rank) | _ => rank
+}
+
+fn Search.search_from(self, first_size: ItemCount, play: fn([Int]) -> Played) -> Outcome {
   var finished = List<Figures>(), runs_left = @max_runs
-  for size in @least_size..=@greatest_size {
-    figures = @search_size(size, runs_left, routine) catch stop {
+  for size in first_size..=@greatest_size {
+    figures = @search_size(size, runs_left, play) catch stop {
       return match stop {
         :wrong(counterexample) => :wrong(counterexample)
         :out_of_runs => :gave_up(size, finished)
@@ -60,23 +87,17 @@ pub fn Search.sort(self, routine: fn(edit Run, edit List<Item>)) -> Outcome {
 
 type Stop = wrong(Counterexample) | out_of_runs | not_repeatable
 
-fn Search.search_size(
-  self,
-  size: ItemCount,
-  max_runs: Size,
-  routine: fn(edit Run, edit List<Item>),
-) -> Figures fails Stop {
+fn Search.search_size(self, size: ItemCount, max_runs: Size, play: fn([Int]) -> Played) -> Figures
+    fails Stop {
   var paths = Paths.new(size, allows_ties: not @no_ties)
   var figures = Figures { size, paths: 0, fewest: 0, most: 0, worst_case: [] }
   while figures.paths < max_runs {
-    played = play(paths.input, routine)
+    played = play(paths.input)
     comparisons = played.opponent.comparisons
     if not paths.expects(played.operators, comparisons) { fail :not_repeatable }
 
     // A check only adds ties to look for an unstable answer.
-    played.opponent.check_sorted(played.answer, stable: @stable and not @no_ties) catch found {
-      fail :wrong(found)
-    }
+    played.check(stable: @stable and not @no_ties) catch found { fail :wrong(found) }
 
     count_path(edit figures, paths.input, comparisons.size)
     if not paths.advance(played.operators, comparisons) { return figures }
@@ -97,12 +118,34 @@ fn count_path(edit figures: Figures, input: [Int], comparisons: Size) {
   figures.paths += 1
 }
 
-// What a routine asked and was told in one run, and the items that it gave as its answer.
-data Played { opponent: Opponent, operators: List<Operator>, answer: List<Item> }
+// What a routine asked and was told in one run, and the answer that it gave.
+data Played { opponent: Opponent, operators: List<Operator>, answer: Answer }
 
-fn play(input: [Int], routine: fn(edit Run, edit List<Item>)) -> Played {
-  var run = Run { opponent: Opponent.replaying(input) }, answer = run.opponent.items()
-  routine(edit run, edit answer)
-  Run { opponent, operators } = take run
-  Played { opponent, operators, answer }
+type Answer = sorted(List<Item>) | at_rank(Item, Size)
+
+fn play_sort(input: [Int], routine: fn(edit Run, edit List<Item>)) -> Played {
+  var run = Run { opponent: Opponent.replaying(input) }, items = run.opponent.items()
+  routine(edit run, edit items)
+  run.finish(:sorted(items))
+}
+
+fn play_selection(
+  input: [Int],
+  wanted: Wanted,
+  routine: fn(edit Run, edit List<Item>) -> Item,
+) -> Played {
+  var run = Run { opponent: Opponent.replaying(input) }, items = run.opponent.items()
+  chosen = routine(edit run, edit items)
+  run.finish(:at_rank(chosen, rank_of(wanted, input.size)))
+}
+
+fn Run.finish(take self, take answer: Answer) -> Played {
+  Played { opponent: @opponent, operators: @operators, answer }
+}
+
+fn Played.check(self, stable: Bool) fails Counterexample {
+  match @answer {
+    :sorted(items) => @opponent.check_sorted(items, stable)
+    :at_rank(item, rank) => @opponent.check_rank(item, rank, stable)
+  }
 }

@@ -1,7 +1,7 @@
 // A caller's own bugs have to panic, and not come back as a verdict on its routine.
 
 import sim
-import sort_opponent { Counterexample, Opponent }
+import sort_opponent { Counterexample, Opponent, Search, Wanted }
 import tasks
 
 type Call = position | less | at_most | compare | sorted | rank | minimum | median
@@ -49,4 +49,30 @@ test "what another opponent says about an item counts for nothing" {
   expect items.map(item => twin.position(item)) == [1, 2, 0]
   expect twin.check_sorted(items) succeeds
   expect opponent.check_sorted(items) fails Counterexample { .. }
+}
+
+// Searches a sort if no item is wanted.
+fn search_sizes(least_size: Int, greatest_size: Int, wanted: Wanted?) {
+  search = Search { least_size, greatest_size }
+  _ = match wanted {
+    some(item) => search.select(item, (edit _, edit items) => items[0])
+    none => search.sort((edit _, edit _) => {})
+  }
+}
+
+test "a search that has no size to try panics" {
+  sim.allow_panics(1)
+  (least, greatest, wanted) = each(
+    (0, 3, some(Wanted.rank(3))),
+    (0, 0, some(Wanted.minimum)),
+    (0, 0, some(Wanted.median)),
+    (3, 2, some(Wanted.minimum)),
+    (3, 2, none),
+  )
+
+  expect tasks.isolated(() => search_sizes(least, greatest + 1, wanted)) succeeds
+  expect tasks.isolated(() => search_sizes(least, greatest, wanted)) fails tasks.StopReport {
+    reason: :panic,
+    ..,
+  }
 }

@@ -1,17 +1,6 @@
-import sort_opponent { Counterexample, Figures, Item, Outcome, Run, Search }
+import sort_opponent { Counterexample, Item, Run, Search }
 import ../demo/routines { insertion_sort, merge_sort }
-
-const up_to_five = Search { least_size: 0, greatest_size: 5 }
-const stable_up_to_five = Search { ..up_to_five, stable: true }
-
-fn only(size: Int) -> Search { Search { least_size: size, greatest_size: size } }
-
-fn figures_of(outcome: Outcome) -> List<Figures> {
-  :right(figures) = outcome else panic("the routine should be right: {outcome}")
-  figures
-}
-
-fn paths_of(outcome: Outcome) -> List<Int> { figures_of(outcome).map(figures => figures.paths) }
+import ./searches { figures_of, only, paths_of, stable_up_to_five, up_to_five }
 
 fn insertion(edit run: Run, edit items: List<Item>) {
   insertion_sort(edit items, (a, b) => run.less(a, b))
