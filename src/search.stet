@@ -12,6 +12,8 @@ pub data Search {
   no_ties: Bool = false,
   // For all of the sizes together.
   max_runs: Size = 1_000_000,
+  // For each run. Asking for one more panics, so that a routine can't compare forever.
+  max_comparisons: Size = 100_000,
 }
 
 // The item that a selection should return. Ranks count from 0, and the median of an even number is
@@ -20,24 +22,36 @@ pub type Wanted = minimum | median | rank(Size)
 
 // Answers a routine's comparisons for one run of a search. It can't be copied, since the search
 // wouldn't hear what the copy was asked.
-pub unique type Run { opponent: Opponent, operators: List<Operator> = [] }
+pub unique type Run { opponent: Opponent, max_comparisons: Size, operators: List<Operator> = [] }
+
+// Returns the integers that this run answers from, which are settled before it starts. Log them
+// before you call a routine that may crash, or pass the limit of comparisons.
+pub fn Run.input(self) -> List<Int> { @opponent.input() }
 
 // Answers `left < right`.
 pub fn Run.less(edit self, left: Item, right: Item) -> Bool {
-  @operators.push(:less)
+  @record(:less)
   @opponent.less(left, right)
 }
 
 // Answers `left <= right`.
 pub fn Run.at_most(edit self, left: Item, right: Item) -> Bool {
-  @operators.push(:at_most)
+  @record(:at_most)
   @opponent.at_most(left, right)
 }
 
 // Answers a three-way comparison.
 pub fn Run.compare(edit self, left: Item, right: Item) -> Order {
-  @operators.push(:compare)
+  @record(:compare)
   @opponent.compare(left, right)
+}
+
+fn Run.record(edit self, operator: Operator) {
+  if @operators.size >= @max_comparisons {
+    panic("a run passed its max_comparisons, on {@input()}")
+  }
+
+  @operators.push(operator)
 }
 
 // Searches every path of a routine that should leave its items in ascending order. Panics if
@@ -45,7 +59,7 @@ pub fn Run.compare(edit self, left: Item, right: Item) -> Order {
 pub fn Search.sort(self, routine: fn(edit Run, edit List<Item>)) -> Outcome {
   require @least_size <= @greatest_size
 
-  @search_from(@least_size, input => play_sort(input, routine))
+  @search_from(@least_size, input => @play_sort(input, routine))
 }
 
 // Searches every path of a routine that should return the wanted item. It skips the sizes that are
@@ -58,7 +72,7 @@ pub fn Search.select(
   require @least_size <= @greatest_size, rank_of(wanted, @greatest_size) < @greatest_size
 
   first_size = max(@least_size, if wanted is :rank(rank) { rank + 1 } else { 1 })
-  @search_from(first_size, input => play_selection(input, wanted, routine))
+  @search_from(first_size, input => @play_selection(input, wanted, routine))
 }
 
 table rank_of(wanted: Wanted, size: Size) -> Size {
@@ -123,20 +137,25 @@ data Played { opponent: Opponent, operators: List<Operator>, answer: Answer }
 
 type Answer = sorted(List<Item>) | at_rank(Item, Size)
 
-fn play_sort(input: [Int], routine: fn(edit Run, edit List<Item>)) -> Played {
-  var run = Run { opponent: Opponent.replaying(input) }, items = run.opponent.items()
+fn Search.play_sort(self, input: [Int], routine: fn(edit Run, edit List<Item>)) -> Played {
+  var run = @start_run(input), items = run.opponent.items()
   routine(edit run, edit items)
   run.finish(:sorted(items))
 }
 
-fn play_selection(
+fn Search.play_selection(
+  self,
   input: [Int],
   wanted: Wanted,
   routine: fn(edit Run, edit List<Item>) -> Item,
 ) -> Played {
-  var run = Run { opponent: Opponent.replaying(input) }, items = run.opponent.items()
+  var run = @start_run(input), items = run.opponent.items()
   chosen = routine(edit run, edit items)
   run.finish(:at_rank(chosen, rank_of(wanted, input.size)))
+}
+
+fn Search.start_run(self, input: [Int]) -> Run {
+  Run { opponent: Opponent.replaying(input), max_comparisons: @max_comparisons }
 }
 
 fn Run.finish(take self, take answer: Answer) -> Played {

@@ -1,4 +1,6 @@
+import sim
 import sort_opponent { Counterexample, Item, Run, Search }
+import tasks
 import ../demo/routines { insertion_sort, merge_sort }
 import ./searches { figures_of, only, paths_of, stable_up_to_five, up_to_five }
 
@@ -27,6 +29,36 @@ test "a search only gives up if paths remain when its runs are spent" {
   expect Search { ..stable_up_to_five, max_runs: 34 }.sort(insertion) == :gave_up(5, all[..5])
   expect Search { ..stable_up_to_five, max_runs: 33 }.sort(insertion) == :gave_up(4, all[..4])
   expect Search { ..stable_up_to_five, max_runs: 0 }.sort(insertion) == :gave_up(0, [])
+}
+
+test "a run may make exactly as many comparisons as its limit" {
+  sim.allow_panics(1)
+  tight = Search { ..stable_up_to_five, max_runs: 154, max_comparisons: 10 }
+  expect tight.sort(insertion) is :right(_)
+  expect tasks.isolated(
+    () => Search { ..tight, max_comparisons: 9 }.sort(insertion)
+  ) fails tasks.StopReport { reason: :panic, .. }
+}
+
+fn ask_often(edit run: Run, edit items: List<Item>, count: Int) {
+  for asked in 1..count {
+    match asked % 3 {
+      0 => _ = run.less(items[0], items[1])
+      1 => _ = run.at_most(items[0], items[1])
+      else => _ = run.compare(items[0], items[1])
+    }
+  }
+
+  insertion(edit run, edit items)
+}
+
+test "by default a run may make 100,000 comparisons, of any kinds" {
+  sim.allow_panics(1)
+  expect paths_of(only(2).sort((edit run, edit items) => ask_often(edit run, edit items, 100_000)))
+    == [3]
+  expect tasks.isolated(
+    () => only(2).sort((edit run, edit items) => ask_often(edit run, edit items, 100_001))
+  ) fails tasks.StopReport { reason: :panic, .. }
 }
 
 test "a size that isn't reached costs nothing" {
