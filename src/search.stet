@@ -107,6 +107,7 @@ fn Search.search_size(self, size: ItemCount, max_runs: Size, play: fn([Int]) -> 
   var figures = Figures { size, paths: 0, fewest: 0, most: 0, worst_case: [] }
   while figures.paths < max_runs {
     played = play(paths.input)
+    if played.opponent.input() != paths.input { panic("a routine swapped its run for another") }
     comparisons = played.opponent.comparisons
     if not paths.expects(played.operators, comparisons) { fail :not_repeatable }
 

@@ -16,7 +16,7 @@ stet add "$package" local/sort_opponent
 check() {
   cat > src/main.stet <<END
 import json
-import local/sort_opponent { Item, Opponent }
+import local/sort_opponent { Item, Opponent, Run, Search }
 
 fn main() {
   var opponent = Opponent.new(2, :bad_pivots)
@@ -54,3 +54,11 @@ refused private-field '_ = opponent.keys'
 refused private-field '_ = opponent.order'
 refused private-field 'opponent.comparisons.clear()'
 refused private-field 'opponent.size = 1'
+
+# In a search, it can't ask behind its run's back, or make a run.
+in_sort() { echo "_ = Search { least_size: 2, greatest_size: 2 }.sort((edit run, edit _) => { $1 })"; }
+check "$(in_sort '_ = run.less(a, b)')" || { cat report; exit 1; }
+
+refused private-field "$(in_sort '_ = run.opponent')"
+refused private-field "$(in_sort 'run = Run { opponent, max_comparisons: 1 }')"
+refused unmet-trait "$(in_sort 'var twin = copy run; _ = twin.less(a, b)')"

@@ -76,3 +76,18 @@ test "a search that has no size to try panics" {
     ..,
   }
 }
+
+// A search inside a search is the only way to hold two runs.
+fn search_twice_over(swaps: Bool) {
+  _ = Search { least_size: 1, greatest_size: 1 }.sort((edit outer, edit _) => {
+    _ = Search { least_size: 0, greatest_size: 0 }.sort((edit inner, edit _) => {
+      if swaps { swap(edit outer, edit inner) }
+    })
+  })
+}
+
+test "a routine that swaps its run for one of other integers panics" {
+  sim.allow_panics(1)
+  expect tasks.isolated(() => search_twice_over(false)) succeeds
+  expect tasks.isolated(() => search_twice_over(true)) fails tasks.StopReport { reason: :panic, .. }
+}
