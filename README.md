@@ -1,7 +1,7 @@
 # sort_opponent
 An adversary for testing sorting and selection code, as a Stet package.
 
-Random inputs rarely find a sort's worst case, or the comparison that a median finder forgot. An opponent gives your routine opaque items, and decides their order only as it's asked, choosing unhelpful answers. Afterward it gives you integers that repeat the run, and checks that the comparisons really establish your routine's answer. If they don't, you get an input on which that answer is wrong.
+Random inputs rarely find a sort's worst case, or the comparison that a median finder forgot. An opponent gives your routine opaque items, and decides their order only as it's asked, choosing unhelpful answers. Afterward it gives you integers that repeat the run, and checks that the comparisons really establish your routine's answer. If they don't, you get an input on which that answer is wrong. For small sizes, one search does that for every path, and finds the exact worst case.
 
 ## Using it
 Add it with `stet add PATH/TO/THIS/FOLDER local/sort_opponent`. Your routine has to be generic in its items, and take its comparison as a function.
@@ -53,7 +53,82 @@ A check fails with a `Counterexample`, which has the `input` and the `mistake` t
 
 Try several seeds too, with `:least_informative` or with ties. **With `:bad_pivots` and no ties, the seed changes nothing,** so every seed takes the same path.
 
-Some paths are never taken, whatever the seed, since they need a helpful answer. To cover them all at a small size, use `Opponent.replaying` on every input.
+Some paths are never taken, whatever the seed, since they need a helpful answer. To cover them all at a small size, use a search.
+
+## Searching every path
+A path is a series of answers that some list of integers, ties included, would give your routine. A search takes the sizes in ascending order, runs your routine once for each path, and checks every answer.
+
+```stet
+import local/sort_opponent { Search }
+
+fn insertion_sort<T>(edit items: [T], less: fn(T, T) -> Bool) {
+  for next in 1..items.size {
+    var at = next
+    while at > 0 and less(items[at], items[at - 1]) {
+      items.swap(at, at - 1)
+      at -= 1
+    }
+  }
+}
+
+fn main() {
+  search = Search { least_size: 2, greatest_size: 5, stable: true }
+  by_less = search.sort((edit run, edit items) => {
+    insertion_sort(edit items, (a, b) => run.less(a, b))
+  })
+
+  last_minimum = search.select(:minimum, (edit run, edit items) => {
+    insertion_sort(edit items, (a, b) => run.at_most(a, b))
+    items[0]
+  })
+
+  Console.print("{by_less}\n{last_minimum}")
+}
+```
+```text
+right on every path
+  size 2: 2 paths of 1 comparison
+  size 3: 6 paths of 2 to 3 comparisons, with the most on [0, 2, 1]
+  size 4: 24 paths of 3 to 6 comparisons, with the most on [0, 3, 2, 1]
+  size 5: 120 paths of 4 to 10 comparisons, with the most on [0, 4, 3, 2, 1]
+wrong: item 1 is chosen in place of item 0, on the input [0, 0]
+```
+In a test, write `expect search.sort(routine) is :right(_)`. demo/main.stet also searches the hasty median and a merge sort.
+
+A `run` answers `less`, `at_most` and `compare`, in any mix. With `sort`, your routine leaves its answer in `items`, so if it builds a new list, assign that to `items`. With `select`, it returns the `:minimum`, the `:median` or the item at a `:rank(n)`, and sizes that are too small to have that item are skipped. A search with no size left panics.
+
+| Field of `Search` | Default | What it says |
+|-|-|-|
+| `least_size`, `greatest_size` | | The sizes to try, including both. |
+| `stable` | `false` | Tied items have to keep their places. |
+| `no_ties` | `false` | You promise that your inputs have no ties. Only the paths of distinct integers count, no returned integers tie, and `stable` asks nothing more. |
+| `max_runs` | 1,000,000 | The runs that the whole search may make. |
+| `max_comparisons` | 100,000 | The comparisons that one run may make. Asking for one more panics. |
+
+| `Outcome` | What it means |
+|-|-|
+| `:right(figures)` | Every path is right. Each size's `Figures` has the `size`, the number of `paths`, the `fewest` and the `most` comparisons, and a `worst_case` of integers that take the most. |
+| `:wrong(counterexample)` | It's a check's counterexample, at the smallest searched size that has one. The search stopped there. |
+| `:gave_up(size, figures)` | Paths remained at this size when `max_runs` was spent. The figures are for the finished sizes. |
+| `:not_repeatable(size)` | After the same answers as on an earlier run, your routine asked a different question, or stopped at a different point. |
+
+**Your routine has to depend only on its answers, and not every routine that doesn't is noticed.** No path is run twice, so a search can only compare the parts that two runs share. If your routine picks random pivots, make its generator from a fixed seed inside the closure, so that every run starts alike. The outcome is then about that seed, so search a few.
+
+**A crash, or passing `max_comparisons`, ends your program.** To learn integers on which it happens, begin your closure with this line:
+
+    Log.line("trying {run.input()}")
+
+A run's integers are settled before it starts, so the last ones in the log are those that you want. A failed test shows the end of its log too.
+
+**Practical sizes** are up to 8 or 9 for a sort. A built program makes a million runs in about five seconds, and a test is several times slower. Memory doesn't grow with the runs.
+
+| Routine | Greatest size in a million runs, from size 0 | Paths at that size |
+|-|-:|-:|
+| Merge or insertion sort, by `less` | 9 | 362,880 |
+| Insertion sort, by `compare` | 8 | 545,835 |
+| Quicksort, median of three | 8 | 174,367 |
+| Quickselect of the median, median of three | 9 | 168,979 |
+| A scan for the minimum | 19 | 262,144 |
 
 ## Strategies
 - `:least_informative` gives the answer that your routine could best have guessed. It's a heuristic, and barely slows some routines, such as heapsort. It takes about size² / 4 bytes. At 10,000 items a merge sort takes seconds, and a quadratic run can take over a minute.
@@ -87,4 +162,5 @@ These are only tested:
 - That the strategies are slow for the routines above, and that large checks finish in reasonable time.
 - That ties come in groups of the size that you asked for, and what the seed does and doesn't change.
 - That a routine with no opponent can't read, compare or forge an item, or print one except by `trace`. The compiler enforces that, and a script tries each way. A routine that's given an opponent, or makes its own, can read positions and make items. That can't get it a pass, but the returned integers may not repeat its run.
-- The words that describe a mistake, and the example above.
+- The search.
+- The words that describe a mistake or an outcome, and the examples above.

@@ -1,6 +1,7 @@
 // Finds a slow input for a quicksort, a missing comparison in a median, and an unstable merge.
+// Then it searches every path of that median, and of a merge sort.
 
-import sort_opponent { Opponent }
+import sort_opponent { Opponent, Search }
 import ./routines { hasty_median, merge_sort, quicksort }
 
 fn quicksort_comparisons(take numbers: List<Int>) -> Int {
@@ -47,8 +48,25 @@ fn catch_unstable_merge() {
   }
 }
 
+// A search needs no seeds, since it takes every path.
+fn search_hasty_median() {
+  outcome = Search { least_size: 3, greatest_size: 3 }.select(:median, (edit run, edit items) => {
+    hasty_median(items[0], items[1], items[2], (a, b) => run.less(a, b))
+  })
+
+  Console.print("search of the median: {outcome}")
+}
+
+fn search_merge_sort() {
+  search = Search { least_size: 4, greatest_size: 7, stable: true }
+  outcome = search.sort((edit run, edit items) => merge_sort(edit items, (a, b) => run.less(a, b)))
+  Console.print("search of merge sort: {outcome}")
+}
+
 fn main() {
   slow_down_quicksort()
   catch_hasty_median()
   catch_unstable_merge()
+  search_hasty_median()
+  search_merge_sort()
 }

@@ -1,6 +1,6 @@
 // Runs the package at sizes where a check that took quadratic time, or recursed, wouldn't finish.
 
-import sort_opponent { Item, Opponent }
+import sort_opponent { Item, Opponent, Search }
 import ../demo/routines { merge_sort, quickselect, quicksort }
 
 data Unexpected { what: Text }
@@ -63,10 +63,40 @@ fn least_informative() {
   selected.check_median(median)
 }
 
+// Sizes 0 to 9 take 409,114 runs, so the default limit is spent on size 10.
+fn search_a_million_paths() {
+  var runs = 0
+  search = Search { least_size: 0, greatest_size: 10, stable: true }
+  outcome = search.sort((edit run, edit items) => {
+    runs += 1
+    merge_sort(edit items, (a, b) => run.less(a, b))
+  })
+
+  confirm(runs == 1_000_000, "the search stops at its default limit")
+  confirm(outcome is :gave_up(10, finished) and finished[9].paths == 362_880, "nine items are done")
+}
+
+// Each run makes as many comparisons as it may by default, and none is a repeat.
+fn search_long_runs() {
+  search = Search { least_size: 100_001, greatest_size: 100_001, max_runs: 10 }
+  outcome = search.select(:minimum, (edit run, edit items) => {
+    var best = items[0]
+    for item in items[1..] {
+      if run.less(item, best) { best = item }
+    }
+
+    best
+  })
+
+  confirm(outcome is :gave_up(100_001, []), "each long run is right")
+}
+
 fn main() {
   for tie_size in [1, 1000] { merge_a_million(tie_size) }
   tie_a_million_to_one()
   lose_one_of_a_million()
   slow_quicksort()
   least_informative()
+  search_a_million_paths()
+  search_long_runs()
 }

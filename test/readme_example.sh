@@ -1,5 +1,5 @@
 #!/bin/sh
-# Pastes README.md's example into a new project, as a user would. It has to get no warning, and
+# Pastes README.md's examples into a new project, as a user would. Each has to get no warning, and
 # print what README.md says that it prints.
 set -eu
 
@@ -7,19 +7,27 @@ package=$PWD
 project=$(mktemp -d)
 trap 'rm -rf "$project"' EXIT
 
-# Prints README.md's code block in the given language.
-block() { sed -n "/^\`\`\`$1\$/,/^\`\`\`\$/p" "$package/README.md" | sed '1d;$d'; }
+# Prints one of README.md's code blocks, given its language and its number among those.
+block() {
+  awk -v start="\`\`\`$1" -v wanted="$2" '
+    $0 == "```" { inside = 0 }
+    inside { print }
+    $0 == start && ++seen == wanted { inside = 1 }
+  ' "$package/README.md"
+}
 
 cd "$project"
 mkdir src
 cp "$package/package.stet" .
-block stet > src/main.stet
 stet add "$package" local/sort_opponent
 
-if ! stet check > report 2>&1 || grep -q 'warning:' report; then
-  cat report
-  exit 1
-fi
+for example in 1 2; do
+  block stet $example > src/main.stet
+  if ! stet check > report 2>&1 || grep -q 'warning:' report; then
+    cat report
+    exit 1
+  fi
 
-stet run src/main.stet > printed
-block text | diff - printed
+  stet run src/main.stet > printed
+  block text $example | diff - printed
+done
