@@ -1,32 +1,88 @@
 // Finds integers that give one more answer, or finds that there are none.
 
-import ./comparisons { Comparison }
-import ./graph { Graph }
-import ./ranks { ranks }
+part fitting_proofs
+
+import ./comparisons { Comparison, Position, max_items, reproduces }
+import ./graph { Graph, states }
+import ./ranks { adds_no_ties, has_no_gaps, has_no_ties, ranks }
 
 // Returns an input that fits all of the comparisons, if there is one. `example` fits all but the
 // last. The result only adds the ties that the comparisons force, and without `allows_ties`, an
 // input that needs one doesn't count.
 pub fn fit_last(comparisons: [Comparison], example: [Int], allows_ties: Bool) -> List<Int>? {
-  require not comparisons.is_empty()
+  proved require not comparisons.is_empty(), example.size <= max_items
+  proved require every each in comparisons {
+    each.left < example.size and each.right < example.size
+  }
+
+  proved require reproduces(example, comparisons[..comparisons.size - 1])
+  proved require every value in example { 0 <= value < example.size }
+
+  claim never panics
+  claim terminates
+  claim if result is some(input) {
+    input.size == example.size
+      and reproduces(input, comparisons)
+      and has_no_gaps(input)
+      and (every value in input { 0 <= value < input.size })
+      and (allows_ties or adds_no_ties(input, example))
+  } else {
+    every input: List<Int> {
+      if input.size == example.size and reproduces(input, comparisons) {
+        not allows_ties and not has_no_ties(input)
+      }
+    }
+  }
 
   size = example.size
-  last = comparisons[comparisons.size - 1]
-  high = if last.relation is :greater | :at_least { last.left } else { last.right }
+  high = higher(comparisons[comparisons.size - 1])
 
   // Raising the higher item takes along all that's no lower. Whatever is also no higher equals it.
-  no_lower = Graph.new(size, comparisons, :up).reach(high, _ => true)
+  up = Graph.new(size, comparisons, :up)
+  no_lower = up.reach(high, _ => true)
   if no_lower[high] { return none }
-  equals = Graph.new(size, comparisons, :down).reach(high, item => no_lower.has(item))
-  if equals.any((item, _) => no_lower[item] or (item != high and not allows_ties)) { return none }
+  down = Graph.new(size, comparisons, :down)
+  equals = down.reach(high, item => no_lower.has(item))
+  for item, _ in equals {
+    if no_lower[item] or (item != high and not allows_ties) { return none }
+  }
 
-  ranks(List.filled_by(size, item => {
-    if equals.has(u32(item)) {
-      size
-    } else if no_lower.has(u32(item)) {
-      example[item] + size + 1
-    } else {
-      example[item]
-    }
-  }))
+  raised = raise(example, no_lower, equals)
+  proof raising_fits(comparisons, example, up, down, no_lower, equals, raised)
+  ranks(raised)
+}
+
+fn higher(comparison: Comparison) -> Position {
+  if comparison.relation is :greater | :at_least { comparison.left } else { comparison.right }
+}
+
+// Ties the equals above all of the example, and moves the rest of `no_lower` above those.
+fn raise(example: [Int], no_lower: Map<Position, Bool>, equals: Map<Position, Bool>) -> List<Int> {
+  proved require example.size <= max_items, every value in example { 0 <= value < example.size }
+
+  claim never panics
+  claim is_raised(result, example, no_lower, equals)
+
+  List.filled_by(example.size, item => {
+    if not no_lower.has(u32(item)) { return example[item] }
+    if equals.has(u32(item)) { example.size } else { example[item] + example.size + 1 }
+  })
+}
+
+spec fn is_raised(
+  raised: [Int],
+  example: [Int],
+  no_lower: Map<Position, Bool>,
+  equals: Map<Position, Bool>,
+) -> Bool {
+  raised.size == example.size <= max_items and every item, value in raised {
+    value
+      == if not no_lower.has(u32(item)) {
+        example[item]
+      } else if equals.has(u32(item)) {
+        example.size
+      } else {
+        example[item] + example.size + 1
+      }
+  }
 }

@@ -187,7 +187,7 @@ pub spec fn Graph.forces(self, start: Position, reached: Map<Position, Bool>) ->
   }
 }
 
-spec fn Graph.is_followed(
+pub spec fn Graph.is_followed(
   self,
   from: Position,
   reached: Map<Position, Bool>,

@@ -3,8 +3,9 @@
 // A run is only planned as far as the answer that sets it apart from the earlier ones. Its integers
 // settle the rest, and each other answer that it could have got from there on is kept as a fork.
 
-import ./comparisons { Comparison, Relation }
+import ./comparisons { Comparison, Relation, holds, max_items, reproduces }
 import ./fitting { fit_last }
+import ./ranks { has_no_gaps, has_no_ties }
 
 // A kind of comparison, and what its answers reveal.
 pub table Operator | answers: [Relation] {
@@ -18,7 +19,7 @@ pub table Operator | answers: [Relation] {
 data Fork { depth: Size, answer: Comparison, example: Frozen<List<Int>> }
 
 pub type Paths {
-  allows_ties: Bool,
+  pub readonly allows_ties: Bool,
   // The integers for the next run.
   pub readonly input: List<Int>,
   // The questions and answers that the next run has to begin with.
@@ -27,13 +28,26 @@ pub type Paths {
   // The deepest is last. Each comparison of the plan has two at most.
   forks: List<Fork> = [],
 }
+  claim @input.size <= max_items and has_no_gaps(@input)
+  claim is_example(@input, @input.size, @allows_ties, @plan)
+  claim every fork in @forks { fork.is_on(@plan, @input.size, @allows_ties) }
+  claim is_deepest_last(@forks)
 
 pub fn Paths.new(size: Size, allows_ties: Bool) -> Paths {
+  proved require size <= max_items
+
+  claim result.input.size == size and result.allows_ties == allows_ties
+  claim every input: List<Int> {
+    if is_allowed(input, size, allows_ties) { result.awaits(input) }
+  }
+
   Paths { allows_ties, input: List.filled_by(size, position => position) }
 }
 
 // Whether a run on `input` began by asking what the earlier runs asked after the same answers.
 pub fn Paths.expects(self, operators: [Operator], comparisons: [Comparison]) -> Bool {
+  claim not result or @is_planned(comparisons)
+
   operators.first_items(@operators.size) == @operators
     and comparisons.first_items(@plan.size) == @plan
 }
@@ -42,10 +56,31 @@ pub fn Paths.expects(self, operators: [Operator], comparisons: [Comparison]) -> 
 // none left.
 pub fn Paths.advance(edit self, operators: [Operator], comparisons: [Comparison]) -> Bool {
   require operators.size == comparisons.size
+  proved require @is_planned(comparisons), reproduces(@input, comparisons)
+
+  claim never panics
+  claim terminates
+  claim @input.size == old @input.size and @allows_ties == old @allows_ties
+
+  // No path is missed.
+  claim every input: List<Int> {
+    if (old self).awaits(input) and not reproduces(input, comparisons) { result and @awaits(input) }
+  }
 
   @forks.append(forks_from(@plan.size, operators, comparisons, Frozen.of(@input)))
   var plan = copy comparisons
   while @forks.pop() is some(fork) {
+    decreases @forks.size
+
+    invariant identical(@input, old @input) and @plan == old @plan
+    invariant is_deepest_last(@forks)
+    invariant every each in @forks { each.is_on(plan, @input.size, @allows_ties) }
+    invariant every input: List<Int> {
+      if (old self).awaits(input) and not reproduces(input, comparisons) {
+        any each in @forks { each.is_taken(plan, input) }
+      }
+    }
+
     plan.truncate(fork.depth)
     plan.push(fork.answer)
     @input = fit_last(plan, fork.example.value, @allows_ties) else continue
@@ -57,6 +92,49 @@ pub fn Paths.advance(edit self, operators: [Operator], comparisons: [Comparison]
   false
 }
 
+// Whether this input's path is yet to be run.
+pub spec fn Paths.awaits(self, input: [Int]) -> Bool {
+  is_allowed(input, @input.size, @allows_ties)
+    and (reproduces(input, @plan) or any fork in @forks { fork.is_taken(@plan, input) })
+}
+
+pub spec fn Paths.is_planned(self, comparisons: [Comparison]) -> Bool {
+  @plan.is_prefix_of(comparisons)
+}
+
+pub spec fn is_allowed(input: [Int], size: Int, allows_ties: Bool) -> Bool {
+  input.size == size and (allows_ties or has_no_ties(input))
+}
+
+spec fn is_example(input: [Int], size: Int, allows_ties: Bool, comparisons: [Comparison]) -> Bool {
+  is_allowed(input, size, allows_ties)
+    and reproduces(input, comparisons)
+    and every value in input { 0 <= value < size }
+}
+
+spec fn Fork.is_on(self, plan: [Comparison], size: Int, allows_ties: Bool) -> Bool {
+  @depth < plan.size
+    and @answer.left < size
+    and @answer.right < size
+    and is_example(@example.value, size, allows_ties, plan[..@depth])
+}
+
+spec fn Fork.is_taken(self, plan: [Comparison], input: [Int]) -> Bool {
+  @depth < plan.size and reproduces(input, plan[..@depth]) and gives(input, @answer)
+}
+
+spec fn gives(input: [Int], each: Comparison) -> Bool {
+  each.left < input.size
+    and each.right < input.size
+    and holds(input[each.left], each.relation, input[each.right])
+}
+
+spec fn is_deepest_last(forks: [Fork]) -> Bool {
+  every i in 0..forks.size {
+    every j in 0..i { forks[j].depth <= forks[i].depth }
+  }
+}
+
 // Returns the other answers to a run's questions, from the one at `start` on.
 fn forks_from(
   start: Size,
@@ -64,18 +142,62 @@ fn forks_from(
   comparisons: [Comparison],
   example: Frozen<List<Int>>,
 ) -> List<Fork> {
+  proved require operators.size == comparisons.size, start <= comparisons.size
+  proved require reproduces(example.value, comparisons)
+
+  claim never panics
+  claim is_deepest_last(result)
+  claim every fork in result {
+    start <= fork.depth < comparisons.size
+      and fork.example.value == example.value
+      and fork.answer.left < example.value.size
+      and fork.answer.right < example.value.size
+  }
+
+  claim every input: List<Int> {
+    if input.size == example.value.size and reproduces(input, comparisons[..start]) {
+      reproduces(input, comparisons) or any fork in result { fork.is_taken(comparisons, input) }
+    }
+  }
+
   var forks = List<Fork>(), given = Set<Comparison>()
   for depth, comparison in comparisons {
+    invariant every each in given { comparisons[..depth].has(each) }
+    invariant is_deepest_last(forks)
+    invariant every fork in forks {
+      start <= fork.depth < depth
+        and fork.example.value == example.value
+        and fork.answer.left < example.value.size
+        and fork.answer.right < example.value.size
+    }
+
+    invariant every input: List<Int> {
+      if input.size == example.value.size and reproduces(input, comparisons[..start]) {
+        reproduces(input, comparisons[..depth])
+          or any fork in forks { fork.is_taken(comparisons, input) }
+      }
+    }
+
     // An answer that's given again can't change. Ruling that out later would take a long run
     // quadratic time.
     is_new = given.add(comparison)
     if depth < start or not is_new { continue }
-    for relation in operators[depth].answers {
-      if relation != comparison.relation {
-        forks.push(Fork { depth, answer: Comparison { ..comparison, relation }, example })
-      }
-    }
+    others = other_answers(comparison, operators[depth])
+    forks.append(others.map(answer => Fork { depth, answer, example }))
   }
 
   forks
+}
+
+fn other_answers(given: Comparison, operator: Operator) -> List<Comparison> {
+  claim every other in result { other.left == given.left and other.right == given.right }
+  claim every input: List<Int> {
+    if given.left < input.size and given.right < input.size {
+      gives(input, given) or any other in result { gives(input, other) }
+    }
+  }
+
+  operator.answers
+    .filter(relation => relation != given.relation)
+    .map(relation => Comparison { ..given, relation })
 }

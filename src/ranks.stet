@@ -12,6 +12,12 @@ pub spec fn adds_no_ties(changed: [Int], original: [Int]) -> Bool {
   }
 }
 
+pub spec fn has_no_ties(numbers: [Int]) -> Bool {
+  every i in 0..numbers.size {
+    every j in 0..numbers.size { i == j or numbers[i] != numbers[j] }
+  }
+}
+
 // Whether the numbers count up from 0 with no gaps.
 pub spec fn has_no_gaps(numbers: [Int]) -> Bool {
   every number in numbers { number == 0 or (number > 0 and numbers.has(number - 1)) }

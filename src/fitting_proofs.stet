@@ -1,0 +1,49 @@
+part of fitting
+
+// A link that leaves a raised item leads to another, and one that leads from there to an equal
+// comes from an equal. So raising keeps every comparison that held, and meets the last one too.
+proof fn raising_fits(
+  comparisons: [Comparison],
+  example: [Int],
+  up: Graph,
+  down: Graph,
+  no_lower: Map<Position, Bool>,
+  equals: Map<Position, Bool>,
+  raised: [Int],
+) {
+  require not comparisons.is_empty(), raised.size == example.size <= max_items
+  require every each in comparisons { each.left < example.size and each.right < example.size }
+  require reproduces(example, comparisons[..comparisons.size - 1])
+  require every value in example { 0 <= value < example.size }
+  require up.direction is :up, has_links(up, comparisons)
+  require down.direction is :down, has_links(down, comparisons)
+  require every from, _ in no_lower { up.is_followed(from, no_lower, _ => true) }
+  require every from, _ in equals { down.is_followed(from, equals, item => no_lower.has(item)) }
+  require equals.has(higher(comparisons[comparisons.size - 1]))
+  require every item, _ in equals { no_lower.has(item) and not no_lower[item] }
+  require is_raised(raised, example, no_lower, equals)
+
+  claim reproduces(raised, comparisons)
+
+  prove every each in comparisons {
+    every is_strict: Bool {
+      (not states(each, each.left, each.right, is_strict)
+          or (up.has_link(each.left, each.right, is_strict)
+            and down.has_link(each.left, each.right, is_strict)))
+        and (not states(each, each.right, each.left, is_strict)
+          or (up.has_link(each.right, each.left, is_strict)
+            and down.has_link(each.right, each.left, is_strict)))
+    }
+  }
+}
+
+spec fn has_links(graph: Graph, comparisons: [Comparison]) -> Bool {
+  every low: Position {
+    every high: Position {
+      every is_strict: Bool {
+        graph.has_link(low, high, is_strict)
+          == any each in comparisons { states(each, low, high, is_strict) }
+      }
+    }
+  }
+}
