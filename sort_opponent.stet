@@ -5,7 +5,7 @@
 
 pub module
 
-part src/search
+part src/search, src/search_claims
 
 import random
 import ./src/bad_pivots { BadPivots }
@@ -15,8 +15,8 @@ import ./src/key_order { KeyOrder }
 import ./src/least_informative { LeastInformative }
 import ./src/lost_items { show_loss }
 import ./src/outcome as reported
-import ./src/paths { Operator, Paths }
-import ./src/ranks { adds_no_ties, compare_alike, has_no_gaps, ranks }
+import ./src/paths { Operator, Paths, is_allowed }
+import ./src/ranks { adds_no_ties, compare_alike, has_no_gaps, has_no_ties, ranks }
 import ./src/selection { choice_makes, has_rank, is_minimum, item_at_rank, refute_rank }
 import ./src/sorting { looks_sorted, order_makes, refute_order, sorts }
 

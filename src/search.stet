@@ -59,6 +59,8 @@ fn Run.record(edit self, operator: Operator) {
 pub fn Search.sort(self, routine: fn(edit Run, edit List<Item>)) -> Outcome {
   require @least_size <= @greatest_size
 
+  claim @is_true(result, @least_size, input => @play_sort(input, routine))
+
   @search_from(@least_size, input => @play_sort(input, routine))
 }
 
@@ -71,7 +73,13 @@ pub fn Search.select(
 ) -> Outcome {
   require @least_size <= @greatest_size, rank_of(wanted, @greatest_size) < @greatest_size
 
-  first_size = max(@least_size, if wanted is :rank(rank) { rank + 1 } else { 1 })
+  claim @is_true(
+    result,
+    max(@least_size, least_size_with(wanted)),
+    input => @play_selection(input, wanted, routine),
+  )
+
+  first_size = max(@least_size, least_size_with(wanted))
   @search_from(first_size, input => @play_selection(input, wanted, routine))
 }
 
@@ -81,9 +89,22 @@ table rank_of(wanted: Wanted, size: Size) -> Size {
   :rank(rank) | _ => rank
 }
 
+fn least_size_with(wanted: Wanted) -> Int {
+  claim every size: Size { (size >= result) == (rank_of(wanted, size) < size) }
+
+  if wanted is :rank(rank) { rank + 1 } else { 1 }
+}
+
 fn Search.search_from(self, first_size: ItemCount, play: fn([Int]) -> Played) -> Outcome {
+  require first_size <= @greatest_size
+
+  claim @is_true(result, first_size, play)
+
   var finished = List<Figures>(), runs_left = @max_runs
-  for size in first_size..=@greatest_size {
+  for size in first_size..@greatest_size + 1 {
+    invariant finished.size == size - first_size
+    invariant if depends_only_on_answers(play) { @are_true(finished, first_size, play) }
+
     figures = @search_size(size, runs_left, play) catch stop {
       return match stop {
         :wrong(counterexample) => :wrong(counterexample)
@@ -103,16 +124,30 @@ type Stop = wrong(Counterexample) | out_of_runs | not_repeatable
 
 fn Search.search_size(self, size: ItemCount, max_runs: Size, play: fn([Int]) -> Played) -> Figures
     fails Stop {
+  claim if succeeds and depends_only_on_answers(play) { @are_figures(result, size, play) }
+  claim if fails stop and stop is :wrong(found) and depends_only_on_answers(play) {
+    @is_counterexample(found, size, play)
+  }
+
   var paths = Paths.new(size, allows_ties: not @no_ties)
   var figures = Figures { size, paths: 0, fewest: 0, most: 0, worst_case: [] }
   while figures.paths < max_runs {
+    invariant paths.input.size == size and paths.allows_ties == not @no_ties
+    invariant figures.size == size and figures.paths >= 0
+    invariant figures.paths == 0 or @are_reached(figures, play)
+    invariant if depends_only_on_answers(play) {
+      every input: List<Int> {
+        if @counts(input, size) {
+          paths.awaits(input) or (figures.paths > 0 and @is_right_within(figures, input, play))
+        }
+      }
+    }
+
     played = play(paths.input)
     if played.opponent.input() != paths.input { panic("a routine swapped its run for another") }
     comparisons = played.opponent.comparisons
     if not paths.expects(played.operators, comparisons) { fail :not_repeatable }
-
-    // A check only adds ties to look for an unstable answer.
-    played.check(stable: @stable and not @no_ties) catch found { fail :wrong(found) }
+    @check(played) catch found { fail :wrong(found) }
 
     count_path(edit figures, paths.input, comparisons.size)
     if not paths.advance(played.operators, comparisons) { return figures }
@@ -163,9 +198,29 @@ fn Run.finish(take self, take answer: Answer) -> Played {
   Played { opponent: @opponent, operators: @operators, answer }
 }
 
-fn Played.check(self, stable: Bool) fails Counterexample {
-  match @answer {
-    :sorted(items) => @opponent.check_sorted(items, stable)
-    :at_rank(item, rank) => @opponent.check_rank(item, rank, stable)
+fn Search.check(self, played: Played) fails Counterexample {
+  spec size = played.opponent.size
+
+  claim if succeeds {
+    every input: List<Int> {
+      if @counts(input, size) and played.opponent.fits(input) {
+        played.answer.is_right(input, @stable)
+      }
+    }
+  }
+
+  claim if fails found {
+    played.opponent.fits(found.input)
+      and has_no_gaps(found.input)
+      and (not @no_ties or adds_no_ties(found.input, played.opponent.keys))
+      and not played.answer.is_right(found.input, @stable)
+      and played.answer.makes(found.mistake, found.input, @stable)
+  }
+
+  // A check only adds ties to look for an unstable answer.
+  stable = @stable and not @no_ties
+  match played.answer {
+    :sorted(items) => played.opponent.check_sorted(items, stable)
+    :at_rank(item, rank) => played.opponent.check_rank(item, rank, stable)
   }
 }
