@@ -170,7 +170,7 @@ fn count_under(set: BitSet, end: Size) -> Int {
 }
 
 spec fn members(set: BitSet, end: Int) -> Int {
-  if end <= 0 { 0 } else { members(set, end - 1) + Int(set.has(end - 1)) }
+  if 0 < end <= Int.max_value() { members(set, end - 1) + Int(set.has(end - 1)) } else { 0 }
 }
 
 proof fn subset_is_smaller(subset: BitSet, set: BitSet, extra: Size, end: Size) {
