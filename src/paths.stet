@@ -72,7 +72,6 @@ pub fn Paths.advance(edit self, operators: [Operator], comparisons: [Comparison]
   while @forks.pop() is some(fork) {
     decreases @forks.size
 
-    invariant identical(@input, old @input) and @plan == old @plan
     invariant is_deepest_last(@forks)
     invariant every each in @forks { each.is_on(plan, @input.size, @allows_ties) }
     invariant every input: List<Int> {
@@ -163,7 +162,6 @@ fn forks_from(
   var forks = List<Fork>(), given = Set<Comparison>()
   for depth, comparison in comparisons {
     invariant every each in given { comparisons[..depth].has(each) }
-    invariant is_deepest_last(forks)
     invariant every fork in forks {
       start <= fork.depth < depth
         and fork.example.value == example.value
@@ -171,6 +169,7 @@ fn forks_from(
         and fork.answer.right < example.value.size
     }
 
+    // An input that leaves the run takes a fork at the first answer where it does.
     invariant every input: List<Int> {
       if input.size == example.value.size and reproduces(input, comparisons[..start]) {
         reproduces(input, comparisons[..depth])

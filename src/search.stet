@@ -102,7 +102,6 @@ fn Search.search_from(self, first_size: ItemCount, play: fn([Int]) -> Played) ->
 
   var finished = List<Figures>(), runs_left = @max_runs
   for size in first_size..@greatest_size + 1 {
-    invariant finished.size == size - first_size
     invariant if depends_only_on_answers(play) { @are_true(finished, first_size, play) }
 
     figures = @search_size(size, runs_left, play) catch stop {
