@@ -120,7 +120,7 @@ A `run` answers `less`, `at_most` and `compare`, in any mix. With `sort`, your r
 
 A run's integers are settled before it starts, so the last ones in the log are those that you want. A failed test shows the end of its log too.
 
-**Practical sizes** are up to 8 or 9 for a sort. A built program makes a million runs in about five seconds, and a test is several times slower. Memory doesn't grow with the runs.
+**Practical sizes** are up to 8 or 9 for a sort. A built program makes a million runs in about five seconds, and a test is several times slower. Memory doesn't grow with the runs. Questions whose answers were already implied slow it down: one run that ends by comparing every pair of 200 sorted items takes seconds.
 
 | Routine | Greatest size in a million runs, from size 0 | Paths at that size |
 |-|-:|-:|
@@ -150,17 +150,26 @@ For every size, strategy, seed and series of questions:
 - A check passes only if the answer is right for every list of integers that would have given the same answers. That includes stability, if you ask for it.
 - When a check fails, its input reproduces every answer, your routine's answer is wrong on it, and its `mistake` is true of it. So a correct routine is never accused.
 - If any integers that fit the answers would come out of your sort wrong, the counterexample's do, unless its mistake is a swapped tie. Bare integers can't show that one, or an item that's repeated in place of one that it was found to equal, so use records to see those.
-- Every call comes to an end without a panic, so a check always reaches one of those two verdicts.
+- Every call of an opponent comes to an end without a panic, so a check always reaches one of those two verdicts.
 - Returned integers count up from 0 with no gaps. `input()` has exactly the opponent's ties, and with a `tie_size` of 1 there are none. A counterexample adds no ties unless you ask for stability.
+
+For a search of a routine that depends only on its answers, where "every list" leaves out those with ties if you promised that:
+- `:right` has figures for every size that's searched, and your routine is right on every list of integers of those sizes. That includes stability, if you ask for it. The same holds of the sizes that `:gave_up` finished.
+- No such list takes fewer comparisons than `fewest` or more than `most`. Some list takes the fewest, and `worst_case` takes the most.
+- Your routine is wrong on the input of a `:wrong`, makes the `mistake` that's named, and is right on every list of each smaller size that's searched.
+- Returned integers count up from 0 with no gaps, and with `no_ties`, none of them tie.
 
 The proofs stop here:
 - A call does panic if you pass it an item whose position isn't below the opponent's size, or a rank that isn't, or ask it to replay 2³² integers or more. That's checked on every call.
 - Another opponent's item isn't noticed if its position is in range. A verdict only counts the answers of the opponent that you check with, so checking with the wrong one can accuse a correct routine.
+- A search's proofs are about a closure that changes nothing outside itself and uses no port, so they leave out one that logs or counts its runs. They say nothing of a search that panics, as it does if it has no size left, or if your routine crashes, passes `max_comparisons`, gives an item that's out of range or swaps its run for one of other integers.
 - They assume that memory doesn't run out, and that Stet's own libraries keep their claims.
 
 These are only tested:
 - That the strategies are slow for the routines above, and that large checks finish in reasonable time.
 - That ties come in groups of the size that you asked for, and what the seed does and doesn't change.
-- That a routine with no opponent can't read, compare or forge an item, or print one except by `trace`. The compiler enforces that, and a script tries each way. A routine that's given an opponent, or makes its own, can read positions and make items. That can't get it a pass, but the returned integers may not repeat its run.
-- The search.
+- That a routine with no opponent can't read, compare or forge an item, or print one except by `trace`. The compiler enforces that, and a script tries each way. A routine that's given an opponent, or makes its own, can read positions and make items, and one that's given a search's run can read its integers. That can't get it a pass, but the returned integers may not repeat its run.
+- That a search runs each path exactly once, so that `paths` is exact, and that its integers have no needless ties.
+- That it only gives up when its runs are spent, when it says `:not_repeatable`, its limit on comparisons, and the logging of a crash.
+- The few lines that pass your routine's questions to a replay and take its answer, and which rank a `:minimum` or a `:median` stands for in a search.
 - The words that describe a mistake or an outcome, and the examples above.
