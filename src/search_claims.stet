@@ -12,7 +12,7 @@ spec fn Search.is_true(self, outcome: Outcome, first_size: Int, play: fn([Int]) 
       and @is_counterexample(found, found.input.size, play)
       and every input: List<Int> {
         if first_size <= input.size < found.input.size and @counts(input, input.size) {
-          play(input).answer.is_right(input, @stable)
+          run_on(input, play) returns _ and run_on(input, play).answer.is_right(input, @stable)
         }
       }
     :not_repeatable(size) => first_size <= size <= @greatest_size
@@ -23,13 +23,18 @@ spec fn Search.is_true(self, outcome: Outcome, first_size: Int, play: fn([Int]) 
 spec fn depends_only_on_answers(play: fn([Int]) -> Played) -> Bool {
   every first: List<Int> {
     every second: List<Int> {
-      if play(first) returns played and played.opponent.fits(second) {
-        play(second).opponent.comparisons == played.opponent.comparisons
-          and play(second).answer == played.answer
+      if run_on(first, play) returns played and played.opponent.fits(second) {
+        run_on(second, play) returns _
+          and run_on(second, play).opponent.comparisons == played.opponent.comparisons
+          and run_on(second, play).answer == played.answer
       }
     }
   }
 }
+
+// A claim can ask whether an ordinary function returns, but not whether a closure does. Without
+// that, these claims would say nothing of a routine that panics on any list at all.
+fn run_on(input: [Int], play: fn([Int]) -> Played) -> Played { play(input) }
 
 // Whether the search is about this input.
 spec fn Search.counts(self, input: [Int], size: Int) -> Bool {
@@ -58,8 +63,9 @@ spec fn Search.is_right_within(
   input: [Int],
   play: fn([Int]) -> Played,
 ) -> Bool {
-  play(input).answer.is_right(input, @stable)
-    and figures.fewest <= play(input).opponent.comparisons.size <= figures.most
+  run_on(input, play) returns _
+    and run_on(input, play).answer.is_right(input, @stable)
+    and figures.fewest <= run_on(input, play).opponent.comparisons.size <= figures.most
 }
 
 // Whether the worst case takes the most comparisons, and some input takes the fewest.
@@ -70,7 +76,9 @@ spec fn Search.are_reached(self, figures: Figures, play: fn([Int]) -> Played) ->
 }
 
 spec fn Search.takes(self, input: [Int], size: Int, count: Int, play: fn([Int]) -> Played) -> Bool {
-  @counts(input, size) and play(input).opponent.comparisons.size == count
+  @counts(input, size)
+    and run_on(input, play) returns _
+    and run_on(input, play).opponent.comparisons.size == count
 }
 
 spec fn Search.is_counterexample(
@@ -81,8 +89,9 @@ spec fn Search.is_counterexample(
 ) -> Bool {
   @counts(found.input, size)
     and has_no_gaps(found.input)
-    and not play(found.input).answer.is_right(found.input, @stable)
-    and play(found.input).answer.makes(found.mistake, found.input, @stable)
+    and run_on(found.input, play) returns _
+    and not run_on(found.input, play).answer.is_right(found.input, @stable)
+    and run_on(found.input, play).answer.makes(found.mistake, found.input, @stable)
 }
 
 spec fn Answer.is_right(self, input: [Int], stable: Bool) -> Bool {
