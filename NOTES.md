@@ -1,7 +1,7 @@
 # Notes
 
 ## Open questions about the spec
-None.
+- What should a range give if it has fewer integers than the input has different values, such as signed bytes for 1,000 distinct items? Spacing them evenly would make different values tie, which can change a comparison's answer, hide a mistake or make a worst case faster (rules 2, 4, 9, 10 and 19). So it's refused, as a request that can't be met. That's so even if the comparisons made so far wouldn't notice the new ties, since it would no longer be the same input.
 
 ## Rules that must always hold
 1. The opponent never contradicts an earlier answer, directly or through a chain.
@@ -17,13 +17,15 @@ None.
 11. A search never gives answers that no integers could, and the same request always gets the same result.
 12. A search's memory doesn't grow with the number of its runs.
 13. A run whose answer went unchecked never counts as right.
+14. Every integer that I get for a range is within that range.
+15. Integers for a range have the order and the ties of those that I get with no range, and asking for them changes no other answer.
 
 And for a routine that depends only on its answers:
 
-14. A search runs it exactly once for each path.
-15. A search says "right" only if it's right on every list of integers of those sizes, or every list without ties if I promised that.
-16. No such list takes fewer or more comparisons than the search reports.
-17. It's wrong on a search's counterexample, which is of the smallest searched size that has one, and it takes the most comparisons on a worst case.
+16. A search runs it exactly once for each path.
+17. A search says "right" only if it's right on every list of integers of those sizes, or every list without ties if I promised that.
+18. No such list takes fewer or more comparisons than the search reports.
+19. It's wrong on a search's counterexample, which is of the smallest searched size that has one, and it takes the most comparisons on a worst case.
 
 ## Other rules that a user would notice
 - Inputs may have ties, so "not less" leaves a tie possible. Only a search can be promised that there are none.
@@ -31,7 +33,8 @@ And for a routine that depends only on its answers:
 - Outside a search, the seed deals the ties before the run.
 - An item may be compared with itself. It's equal, and that counts as a comparison.
 - A check changes nothing, so a run can be checked several ways, or go on afterward.
-- Returned integers count up from 0 with no gaps. So a replay's `input()` has the order and ties of the integers that it was given, but not their values.
+- Unless a range is named, returned integers count up from 0 with no gaps. So a replay's `input()` has the order and ties of the integers that it was given, but not their values.
+- Only an input's order and ties decide how it's spread over a range. So a counterexample that's already in one range can be put in another, as if it never had been.
 - Unless stability is asked for, a counterexample has no ties that the opponent didn't have.
 - With stability, the item at a rank is the one that a stable sort puts there. So it's the first of tied minimums, and the last of tied maximums.
 - A rank that isn't below the size is the caller's bug, and panics. So does another opponent's item, if its position is out of range. Otherwise that item is taken for this opponent's item at the same position.
