@@ -19,6 +19,7 @@ import ./src/paths { Operator, Paths, is_allowed }
 import ./src/ranks { adds_no_ties, compare_alike, has_no_gaps, has_no_ties, ranks }
 import ./src/selection { choice_makes, has_rank, is_minimum, item_at_rank, refute_rank }
 import ./src/sorting { looks_sorted, order_makes, refute_order, sorts }
+import ./src/spread as ranged { spread }
 
 pub type Position = recorded.Position
 pub type Relation = recorded.Relation
@@ -27,6 +28,7 @@ pub type Counterexample = counterexample.Counterexample
 pub type Mistake = counterexample.Mistake
 pub type Figures = reported.Figures
 pub type Outcome = reported.Outcome
+pub type RangeError = ranged.RangeError
 
 // A number of items. It's limited only by what a Position can hold.
 pub type ItemCount = Int where 0 <= it <= recorded.max_items
@@ -214,6 +216,12 @@ pub fn Opponent.input(self) -> List<Int> {
 
   values = @order.values()
   ranks(@keys.map(key => values[key]))
+}
+
+// Returns `input()` with its different values evenly spaced from `least` to `greatest`, both
+// included. Fails if `least` is above `greatest`, or the range is too narrow to keep them apart.
+pub fn Opponent.input_in_range(self, least: Int, greatest: Int) -> List<Int> fails RangeError {
+  spread(@input(), least, greatest)
 }
 
 // Fails unless this lists every item once, and the comparisons force it to be in ascending order.
