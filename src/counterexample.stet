@@ -1,4 +1,5 @@
 import ./comparisons { Position }
+import ./spread { RangeError, spread }
 
 // Items are named by their positions in the input.
 pub type Mistake =
@@ -13,6 +14,12 @@ pub type Mistake =
 
 // An input that gets the same answer to every comparison, and what the routine does wrong on it.
 pub data Counterexample { input: List<Int>, mistake: Mistake }
+
+// Returns the same mistake, on the input with its different values evenly spaced from `least` to
+// `greatest`. Fails if `least` is above `greatest`, or the range is too narrow to keep them apart.
+pub fn Counterexample.in_range(self, least: Int, greatest: Int) -> Counterexample fails RangeError {
+  Counterexample { input: spread(@input, least, greatest), mistake: @mistake }
+}
 
 Mistake is Shown {
   fn text(self) -> Text {

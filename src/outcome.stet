@@ -1,7 +1,14 @@
 import ./counterexample { Counterexample }
+import ./spread { RangeError, spread }
 
 // What a search found at one size. The routine makes the most comparisons on `worst_case`.
 pub data Figures { size: Size, paths: Int, fewest: Size, most: Size, worst_case: List<Int> }
+
+// Returns `worst_case` with its different values evenly spaced from `least` to `greatest`. Fails if
+// `least` is above `greatest`, or the range is too narrow to keep them apart.
+pub fn Figures.worst_case_in_range(self, least: Int, greatest: Int) -> List<Int> fails RangeError {
+  spread(@worst_case, least, greatest)
+}
 
 pub type Outcome =
   // The routine is right on every path. There are figures for each size, in ascending order.

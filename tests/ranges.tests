@@ -1,5 +1,6 @@
-import sort_opponent { Opponent }
-import ../demo/routines { quicksort }
+import sort_opponent { Counterexample, Opponent }
+import ../demo/routines { hasty_median, insertion_sort, quicksort }
+import ./searches { figures_of, only }
 
 const lowest = Int.min_value()
 const highest = Int.max_value()
@@ -65,6 +66,38 @@ test "quicksort is as slow on 16-bit samples" {
 
   expect count == 251_500
   expect samples[0] == 0 and samples[999] == 65535
+}
+
+test "a counterexample keeps its mistake, and prints with the new integers" {
+  outcome = only(3).select(:median, (edit run, edit items) => {
+    hasty_median(items[0], items[1], items[2], (a, b) => run.less(a, b))
+  })
+
+  :wrong(found) = outcome else panic("the median is hasty")
+  expect "{found.in_range(0, 255)}"
+    == "item 1 is chosen in place of item 2, on the input [0, 255, 127]"
+  expect found.input == [0, 2, 1]
+
+  // With [0, 1, 0], the routine would take another path, and be right.
+  expect found.in_range(0, 1) fails :too_narrow(0, 1, 3)
+  expect found.in_range(5, 4) fails :least_above_greatest(5, 4)
+}
+
+test "a counterexample can go from one range to another" {
+  found = Counterexample { input: [2, 0, 2, 1], mistake: :tie_swapped(2, 0) }
+  expect found.in_range(lowest, highest).in_range(1, 9)
+    == Counterexample { input: [9, 1, 9, 5], mistake: :tie_swapped(2, 0) }
+}
+
+test "a search's worst case can be given in years" {
+  [figures] = figures_of(only(5)
+      .sort((edit run, edit items) => { insertion_sort(edit items, (a, b) => run.less(a, b)) }))
+    else panic("one size was searched")
+
+  expect figures.worst_case_in_range(1900, 2000) == [1900, 2000, 1975, 1950, 1925]
+  expect figures.worst_case == [0, 4, 3, 2, 1]
+  expect figures.worst_case_in_range(1900, 1903) fails :too_narrow(1900, 1903, 5)
+  expect figures.worst_case_in_range(5, 4) fails :least_above_greatest(5, 4)
 }
 
 // This follows the ticket's words, and shares no code with the package.
