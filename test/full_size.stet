@@ -45,6 +45,16 @@ fn lose_one_of_a_million() {
   fail Unexpected { what: "the loss is caught" }
 }
 
+fn spread_a_million() {
+  scattered = List.filled_by(1_000_000, i => i * 618_033 % 1_000_000)
+  opponent = Opponent.replaying(scattered)
+  confirm(opponent.input_in_range(0, 999_999) == scattered, "the narrowest range is filled")
+
+  wide = opponent.input_in_range(Int.min_value(), Int.max_value())
+  confirm(wide.min() == Int.min_value() and wide.max() == Int.max_value(), "both ends are reached")
+  confirm(Opponent.replaying(wide).input() == scattered, "the widest range keeps the order")
+}
+
 fn slow_quicksort() {
   var opponent = Opponent.new(10_000, :bad_pivots), items = opponent.items()
   quicksort(edit items, (a, b) => opponent.less(a, b))
@@ -95,6 +105,7 @@ fn main() {
   for tie_size in [1, 1000] { merge_a_million(tie_size) }
   tie_a_million_to_one()
   lose_one_of_a_million()
+  spread_a_million()
   slow_quicksort()
   least_informative()
   search_a_million_paths()
