@@ -19,7 +19,7 @@ import ./src/paths { Operator, Paths, is_allowed }
 import ./src/ranks { adds_no_ties, compare_alike, has_no_gaps, has_no_ties, ranks }
 import ./src/selection { choice_makes, has_rank, is_minimum, item_at_rank, refute_rank }
 import ./src/sorting { looks_sorted, order_makes, refute_order, sorts }
-import ./src/spread as ranged { spread }
+import ./src/spread as ranged { has_room, is_spread, spread }
 
 pub type Position = recorded.Position
 pub type Relation = recorded.Relation
@@ -221,6 +221,13 @@ pub fn Opponent.input(self) -> List<Int> {
 // Returns `input()` with its different values evenly spaced from `least` to `greatest`, both
 // included. Fails if `least` is above `greatest`, or the range is too narrow to keep them apart.
 pub fn Opponent.input_in_range(self, least: Int, greatest: Int) -> List<Int> fails RangeError {
+  claim never panics
+  claim terminates
+  claim fails == not has_room(@input(), least, greatest)
+  claim if succeeds {
+    is_spread(result, @input(), least, greatest) and @fits(result)
+  }
+
   spread(@input(), least, greatest)
 }
 

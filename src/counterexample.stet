@@ -1,5 +1,5 @@
 import ./comparisons { Position }
-import ./spread { RangeError, spread }
+import ./spread { RangeError, has_room, is_spread, spread }
 
 // Items are named by their positions in the input.
 pub type Mistake =
@@ -18,6 +18,13 @@ pub data Counterexample { input: List<Int>, mistake: Mistake }
 // Returns the same mistake, on the input with its different values evenly spaced from `least` to
 // `greatest`. Fails if `least` is above `greatest`, or the range is too narrow to keep them apart.
 pub fn Counterexample.in_range(self, least: Int, greatest: Int) -> Counterexample fails RangeError {
+  claim never panics
+  claim terminates
+  claim fails == not has_room(@input, least, greatest)
+  claim if succeeds {
+    is_spread(result.input, @input, least, greatest) and result.mistake == @mistake
+  }
+
   Counterexample { input: spread(@input, least, greatest), mistake: @mistake }
 }
 

@@ -1,5 +1,5 @@
 import ./counterexample { Counterexample }
-import ./spread { RangeError, spread }
+import ./spread { RangeError, has_room, is_spread, spread }
 
 // What a search found at one size. The routine makes the most comparisons on `worst_case`.
 pub data Figures { size: Size, paths: Int, fewest: Size, most: Size, worst_case: List<Int> }
@@ -7,6 +7,11 @@ pub data Figures { size: Size, paths: Int, fewest: Size, most: Size, worst_case:
 // Returns `worst_case` with its different values evenly spaced from `least` to `greatest`. Fails if
 // `least` is above `greatest`, or the range is too narrow to keep them apart.
 pub fn Figures.worst_case_in_range(self, least: Int, greatest: Int) -> List<Int> fails RangeError {
+  claim never panics
+  claim terminates
+  claim fails == not has_room(@worst_case, least, greatest)
+  claim if succeeds { is_spread(result, @worst_case, least, greatest) }
+
   spread(@worst_case, least, greatest)
 }
 

@@ -1,6 +1,6 @@
 // Spreads an input over the range of integers that a user's own code takes.
 
-import ./ranks { ranks }
+import ./ranks { compare_alike, has_no_gaps, ranks }
 
 // Why an input can't be put in a range. Each case begins with the range's least and greatest.
 pub type RangeError =
@@ -21,6 +21,11 @@ RangeError is Shown {
 
 // Returns the input with its different values evenly spaced from `least` to `greatest`.
 pub fn spread(input: [Int], least: Int, greatest: Int) -> List<Int> fails RangeError {
+  claim never panics
+  claim terminates
+  claim if succeeds { is_spread(result, input, least, greatest) }
+  claim fails == not has_room(input, least, greatest)
+
   if least > greatest { fail :least_above_greatest(least, greatest) }
 
   ranked = ranks(input)
@@ -31,7 +36,49 @@ pub fn spread(input: [Int], least: Int, greatest: Int) -> List<Int> fails RangeE
   width = i128(greatest) - least
 
   // Different values would have to tie, and a routine could then take another path.
-  if width < steps { fail :too_narrow(least, greatest, steps + 1) }
+  if width < steps {
+    prove every moved: List<Int> { not is_alike_within(moved, input, least, greatest) } by {
+      if is_alike_within(moved, input, least, greatest) { needs_room(moved, ranked, least, steps) }
+    }
+
+    fail :too_narrow(least, greatest, steps + 1)
+  }
 
   ranked.map(rank => Int(least + rank * width / steps))
+}
+
+// Whether `moved` is the right answer to a request.
+pub spec fn is_spread(moved: [Int], input: [Int], least: Int, greatest: Int) -> Bool {
+  is_alike_within(moved, input, least, greatest)
+    and is_evenly_spaced(moved, ranks(input), least, greatest)
+}
+
+// A value's rank is the number of different values below it.
+spec fn is_evenly_spaced(moved: [Int], ranked: [Int], least: Int, greatest: Int) -> Bool {
+  last = ranked.max() else return moved.is_empty()
+  moved.size == ranked.size and every at, rank in ranked {
+    moved[at] == if last == 0 { least } else { least + rank * (greatest - least) / last }
+  }
+}
+
+// Whether `moved` is within the range, and has the input's order and ties.
+spec fn is_alike_within(moved: [Int], input: [Int], least: Int, greatest: Int) -> Bool {
+  compare_alike(moved, input) and every value in moved { least <= value <= greatest }
+}
+
+// Whether any integers at all could meet a request.
+pub spec fn has_room(input: [Int], least: Int, greatest: Int) -> Bool {
+  least <= greatest and any moved: List<Int> { is_alike_within(moved, input, least, greatest) }
+}
+
+// Each rank's integer is at least one more than that of the rank before it.
+proof fn needs_room(moved: [Int], ranked: [Int], least: Int, rank: Int) {
+  require compare_alike(moved, ranked), has_no_gaps(ranked)
+  require every value in moved { value >= least }
+
+  claim every at, value in moved {
+    if ranked[at] == rank { value >= least + rank }
+  }
+
+  if rank > 0 { needs_room(moved, ranked, least, rank - 1) }
 }
