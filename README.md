@@ -44,6 +44,7 @@ In a test, write `expect opponent.check_sorted(items) succeeds`. demo/main.stet 
 | `less(a, b)`, `at_most(a, b)`, `compare(a, b)` | Answer `<`, `<=` or a three-way comparison. |
 | `comparisons` | Lists what each answer revealed. |
 | `input()` | Returns integers that give the same answer to every comparison so far. |
+| `input_in_range(least, greatest)` | Returns the same input, [spread over your own range](#integers-in-your-own-range). |
 | `check_sorted(items)` | Checks an ascending order of all the items. |
 | `check_minimum(item)`, `check_median(item)`, `check_rank(item, rank)` | Check a selection. Ranks count from 0, and the median of an even number is the lower middle item. |
 
@@ -130,6 +131,44 @@ A run's integers are settled before it starts, so the last ones in the log are t
 | Quickselect of the median, median of three | 9 | 168,979 |
 | A scan for the minimum | 19 | 262,144 |
 
+## Integers in your own range
+Returned integers count up from 0. To get the same input in the range that your code takes, name its least and its greatest integer, both included. They may be any `Int`s.
+
+```stet
+import local/sort_opponent { Opponent }
+
+fn main() {
+  var opponent = Opponent.replaying([30, 20, 10])
+  Console.print("{opponent.input()} is {opponent.input_in_range(-128, 127)} in signed bytes")
+
+  // This minimum forgets the last item.
+  items = opponent.items()
+  minimum = if opponent.less(items[1], items[0]) { items[1] } else { items[0] }
+  opponent.check_minimum(minimum) catch counterexample {
+    Console.print("{counterexample.in_range(1900, 2000)}")
+  }
+
+  _ = opponent.input_in_range(0, 1) catch refusal { Console.print("{refusal}") }
+}
+```
+```text
+[2, 1, 0] is [127, -1, -128] in signed bytes
+item 1 is chosen in place of item 2, on the input [2000, 1950, 1900]
+the range 0 to 1 is too narrow for 3 different values
+```
+
+| Call | What it returns |
+|-|-|
+| `opponent.input_in_range(least, greatest)` | The integers of `input()`, in that range. |
+| `counterexample.in_range(least, greatest)` | A counterexample with the same mistake, and its input in that range. |
+| `figures.worst_case_in_range(least, greatest)` | A search's `worst_case`, in that range. |
+
+The lowest value becomes `least`, the highest becomes `greatest`, and the others are evenly spaced: of d different values, the one with k below it becomes least + k × (greatest − least) / (d − 1), rounded down. If they're all equal, they become `least`. Asking changes nothing, and a million items take under a second in a built program.
+
+A request that can't be met fails with a `RangeError`, which prints its reason:
+- `:least_above_greatest(least, greatest)`, even for an empty input.
+- `:too_narrow(least, greatest, needed)`, if the range has fewer integers than the input has different values. Squeezing them in would add ties, which could send your routine down another path. To fit 1,000 items into bytes, start the opponent with a `tie_size` of 4.
+
 ## Strategies
 - `:least_informative` gives the answer that your routine could best have guessed. It's a heuristic, and barely slows some routines, such as heapsort. It takes about size² / 4 bytes. At 10,000 items a merge sort takes seconds, and a quadratic run can take over a minute.
 - `:bad_pivots` is McIlroy's adversary for quicksort and quickselect. It takes constant time for each comparison, so it can play a million items. It's easy on routines that look for sorted runs.
@@ -151,13 +190,18 @@ For every size, strategy, seed and series of questions:
 - When a check fails, its input reproduces every answer, your routine's answer is wrong on it, and its `mistake` is true of it. So a correct routine is never accused.
 - If any integers that fit the answers would come out of your sort wrong, the counterexample's do, unless its mistake is a swapped tie. Bare integers can't show that one, or an item that's repeated in place of one that it was found to equal, so use records to see those.
 - Every call of an opponent comes to an end without a panic, so a check always reaches one of those two verdicts.
-- Returned integers count up from 0 with no gaps. `input()` has exactly the opponent's ties, and with a `tie_size` of 1 there are none. A counterexample adds no ties unless you ask for stability.
+- Unless you name a range, returned integers count up from 0 with no gaps. `input()` has exactly the opponent's ties, and with a `tie_size` of 1 there are none. A counterexample adds no ties unless you ask for stability.
 
 For a search of a routine that depends only on its answers, where "every list" leaves out those with ties if you promised that:
 - `:right` has figures for every size that's searched, and your routine is right on every list of integers of those sizes. That includes stability, if you ask for it. The same holds of the sizes that `:gave_up` finished.
 - No such list takes fewer comparisons than `fewest` or more than `most`. Some list takes the fewest, and `worst_case` takes the most.
 - Your routine is wrong on the input of a `:wrong`, makes the `mistake` that's named, and is right on every list of each smaller size that's searched.
-- Returned integers count up from 0 with no gaps, and with `no_ties`, none of them tie.
+- Unless you name a range, returned integers count up from 0 with no gaps, and with `no_ties`, none of them tie.
+
+For every range, and each of the three calls that take one:
+- Every integer is within the range, and is where the formula puts it. Together they have exactly the order and the ties of the input that you'd get with no range, so they reproduce the same comparisons.
+- A counterexample keeps its mistake, which is still true of its input. Your routine's answer is still wrong on it, and if the bare integers showed that, they still do.
+- A request is refused exactly when its least is above its greatest, or no integers in the range have that order and those ties. It always ends, and never panics.
 
 The proofs stop here:
 - A call does panic if you pass it an item whose position isn't below the opponent's size, or a rank that isn't, or ask it to replay 2³² integers or more. That's checked on every call.
@@ -172,4 +216,5 @@ These are only tested:
 - That a search runs each path exactly once, so that `paths` is exact, and that its integers have no needless ties.
 - That it only gives up when its runs are spent, when it says `:not_repeatable`, its limit on comparisons, and the logging of a crash.
 - The few lines that pass your routine's questions to a replay and take its answer, and which rank a `:minimum` or a `:median` stands for in a search.
-- The words that describe a mistake or an outcome, and the examples above.
+- Which reason a refused range gives, and that a million items are spread in reasonable time.
+- The words that describe a mistake, an outcome or a refusal, and the examples above.

@@ -21,7 +21,7 @@ mkdir src
 cp "$package/package.stet" .
 stet add "$package" local/sort_opponent
 
-for example in 1 2; do
+for example in 1 2 3; do
   block stet $example > src/main.stet
   if ! stet check > report 2>&1 || grep -q 'warning:' report; then
     cat report
