@@ -188,11 +188,11 @@ For every size, strategy, seed and series of questions:
 - `replaying` answers every question as its integers would, and its `input()` has their order and their ties.
 - A check passes only if the answer is right for every list of integers that would have given the same answers. That includes stability, if you ask for it.
 - When a check fails, its input reproduces every answer, your routine's answer is wrong on it, and its `mistake` is true of it. So a correct routine is never accused.
-- If any integers that fit the answers would come out of your sort wrong, the counterexample's do, unless its mistake is a swapped tie. Bare integers can't show that one, or an item that's repeated in place of one that it was found to equal, so use records to see those.
-- Every call of an opponent comes to an end without a panic, so a check always reaches one of those two verdicts.
+- Your sort's output is visibly wrong on a counterexample's integers, if it would be on any that give the same answers. The exception is when the mistake is a swapped tie. Bare integers can't show that, or an item that's repeated in place of an equal one, so use records to see those.
+- Given valid arguments, every call of an opponent ends without a panic, so a check always passes or gives a counterexample.
 - Unless you name a range, returned integers count up from 0 with no gaps. `input()` has exactly the opponent's ties, and with a `tie_size` of 1 there are none. A counterexample adds no ties unless you ask for stability.
 
-For a search of a routine that depends only on its answers, where "every list" leaves out those with ties if you promised that:
+These rules are for a search of a routine that depends only on its answers. Stet only counts them as proved for this package's own uses of a search, and your `stet prove` doesn't prove them for your routine. With `no_ties`, "every list" means every list without ties.
 - `:right` has figures for every size that's searched, and your routine is right on every list of integers of those sizes. That includes stability, if you ask for it. The same holds of the sizes that `:gave_up` finished.
 - No such list takes fewer comparisons than `fewest` or more than `most`. Some list takes the fewest, and `worst_case` takes the most.
 - Your routine is wrong on the input of a `:wrong`, makes the `mistake` that's named, and is right on every list of each smaller size that's searched.
@@ -204,9 +204,10 @@ For every range, and each of the three calls that take one:
 - A request is refused exactly when its least is above its greatest, or no integers in the range have that order and those ties. It always ends, and never panics.
 
 The proofs stop here:
-- A call does panic if you pass it an item whose position isn't below the opponent's size, or a rank that isn't, or ask it to replay 2³² integers or more. That's checked on every call.
+- A call panics on an invalid argument: an item or a rank that's out of range for the opponent, a `tie_size` below 1, a negative size, or 2³² items or more. That's checked on every call.
 - Another opponent's item isn't noticed if its position is in range. A verdict only counts the answers of the opponent that you check with, so checking with the wrong one can accuse a correct routine.
-- A search's proofs are about a closure that changes nothing outside itself and uses no port, so they leave out one that logs or counts its runs. They say nothing of a search that panics, as it does if it has no size left, or if your routine crashes, passes `max_comparisons`, gives an item that's out of range or swaps its run for one of other integers.
+- A search's proofs are about a closure that changes nothing outside itself and uses no port, so they leave out one that logs or counts its runs.
+- A search isn't proved to end, or to be free of panics. It's meant to panic if it has no size left, or if your routine crashes, passes `max_comparisons`, gives an item that's out of range or swaps its run for one of other integers.
 - They assume that memory doesn't run out, and that Stet's own libraries keep their claims.
 
 These are only tested:
@@ -214,7 +215,8 @@ These are only tested:
 - That ties come in groups of the size that you asked for, and what the seed does and doesn't change.
 - That a routine with no opponent can't read, compare or forge an item, or print one except by `trace`. The compiler enforces that, and a script tries each way. A routine that's given an opponent, or makes its own, can read positions and make items, and one that's given a search's run can read its integers. That can't get it a pass, but the returned integers may not repeat its run.
 - That a search runs each path exactly once, so that `paths` is exact, and that its integers have no needless ties.
-- That it only gives up when its runs are spent, when it says `:not_repeatable`, its limit on comparisons, and the logging of a crash.
-- The few lines that pass your routine's questions to a replay and take its answer, and which rank a `:minimum` or a `:median` stands for in a search.
+- That a search reaches a verdict when it should: it only gives up when its runs are spent, and only says `:not_repeatable` of a routine that isn't repeatable.
+- A search's limit on comparisons, and the logging of a crash.
+- That a search passes on your routine's questions and its answer unchanged, and checks the right rank for a `:minimum`, a `:median` or a `:rank(n)`.
 - Which reason a refused range gives, and that a million items are spread in reasonable time.
 - The words that describe a mistake, an outcome or a refusal, and the examples above.
