@@ -28,3 +28,23 @@ All of it was from projects that import the package.
 - About 20 ways to compare, print or forge an item, all refused.
 - Logging a crash, in a program and in tests. If several tests fail, Stet may show only one log, so run the one that you want alone.
 - `stet prove` with closures that log or count, and `stet release` of README's search. Both pass.
+
+## 2027-01-07, at edfae84
+I found no new bug. The code hasn't changed since the review above, so I looked where it didn't, and didn't repeat its two bugs.
+
+### For the owner to decide
+- **Ties can all but disarm `:bad_pivots`, and README.md doesn't say so.** Take a dual-pivot quicksort whose pivots are its first and last items. On 1,000 items it makes 499,500 comparisons with no ties, and 10,341 on one random input. With `tie_size: 4`, which README.md advises for bytes, it makes 14,593, and with 2 it makes 16,240. `:least_informative` still gets 128,544 with 4. NOTES.md's rule 6 leaves ties out, but someone who reads only README.md could take that sort for safe.
+- **A quicksort that first checks whether it's already sorted escapes `:bad_pivots`.** It makes 999 comparisons on 1,000 items, against 251,527 with `:least_informative`. README.md warns of this, but rule 6 says that both strategies drive quicksort to quadratic time.
+- **A failed test doesn't always show the integers of a crash.** The ticket for searches asked that they can be learned. With README.md's `Log.line`, a built program shows them whole in both of these cases.
+  - Stet cuts a test's log line at about 1,000 bytes, or 220 items, even with `-v`. A selection sort at size 448 passes the default `max_comparisons`, and the test shows only the first half of its input. That's far above the practical sizes.
+  - If a routine loops forever without comparing, the test runs out of time and shows no log at all. README.md only speaks of crashes and of `max_comparisons`.
+- **A copy of an opponent counts as the wrong opponent.** A helper that declares `take opponent`, and runs the demo's merge sort, gets a copy if its caller checks afterward. The correct sort is then accused. `stet check` does warn `used-twice`. A search's `Run` can't be copied.
+
+### What I tried
+All of it was from projects that import the package.
+- 20 sorts at 1,000 and 2,000 items, with both strategies, with and without ties, and with six seeds for `:least_informative`. They included five insertion sorts, dual-pivot, ninther and filtering quicksorts, Shell sort and Stet's own. None was accused, and each made as many comparisons on its integers as it had on the items. `:least_informative` drove every quicksort and insertion sort to quadratic time.
+- Searches of those and of stooge sort, at sizes 0 to 9, in 10 s at most. At size 7, the paths, the fewest and the most agreed with trying all 823,543 lists, and each worst case took the most in signed bytes.
+- Builds for JavaScript and WebAssembly. They printed the same as a native one, for both strategies, two searches, and ranges at the ends of `Int`.
+- The log of a crash at sizes 257 and 448, of a stack overflow after 300,000 runs, and of a test's panic after 40,000.
+- 15 more ways to read or forge an item, such as wrapping it in a record that's compared or encoded, or having a test generate one. All were refused.
+- A routine that can fail, which a search refuses at compile time, and `stet prove deps` in a user's project, which passes.
