@@ -46,5 +46,5 @@ All of it was from projects that import the package.
 - Searches of those and of stooge sort, at sizes 0 to 9, in 10 s at most. At size 7, the paths, the fewest and the most agreed with trying all 823,543 lists, and each worst case took the most in signed bytes.
 - Builds for JavaScript and WebAssembly. They printed the same as a native one, for both strategies, two searches, and ranges at the ends of `Int`.
 - The log of a crash at sizes 257 and 448, of a stack overflow after 300,000 runs, and of a test's panic after 40,000.
-- 15 more ways to read or forge an item, such as wrapping it in a record that's compared or encoded, or having a test generate one. All were refused.
+- 14 more ways to read or forge an item, such as wrapping it in a record that's compared or encoded, or having a test generate one. All were refused.
 - A routine that can fail, which a search refuses at compile time, and `stet prove deps` in a user's project, which passes.
