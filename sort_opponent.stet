@@ -18,7 +18,7 @@ import ./src/outcome as reported
 import ./src/paths { Operator, Paths, is_allowed }
 import ./src/ranks { adds_no_ties, compare_alike, has_no_gaps, has_no_ties, ranks }
 import ./src/selection { choice_makes, has_rank, is_minimum, item_at_rank, refute_rank }
-import ./src/sorting { looks_sorted, order_makes, refute_order, sorts }
+import ./src/sorting { hides_loss, looks_sorted, order_makes, refute_order, sorts }
 import ./src/spread as ranged { has_room, is_spread, spread }
 
 pub type Position = recorded.Position
@@ -260,6 +260,11 @@ pub fn Opponent.check_sorted(self, sorted: [Item], stable: Bool = false) fails C
     }
   }
 
+  // An answer that's wrong on the opponent's own integers gets those, unless they hide a lost item.
+  claim if not sorts(answer, @input(), stable) {
+    (fails found and found.input == @input()) or hides_loss(answer, @input())
+  }
+
   example = @input()
   order = @positions(sorted)
   var found = refute_order(@comparisons, example, order, stable) else return
@@ -291,6 +296,10 @@ pub fn Opponent.check_rank(self, item: Item, rank: Size, stable: Bool = false)
       and choice_makes(found.mistake, item.position, found.input, rank)
   }
 
+  claim if not has_rank(@input(), item.position, rank, stable) {
+    fails found and found.input == @input()
+  }
+
   refuting = refute_rank(@comparisons, @input(), item.position, rank, stable) else return
   input = ranks(refuting)
   proof selection.renumbering_keeps_rank(refuting, input, item.position, rank, stable)
@@ -315,6 +324,10 @@ pub fn Opponent.check_minimum(self, item: Item, stable: Bool = false) fails Coun
       and choice_makes(found.mistake, item.position, found.input, 0)
   }
 
+  claim if not is_minimum(@input(), item.position, stable) {
+    fails found and found.input == @input()
+  }
+
   @check_rank(item, 0, stable)
 }
 
@@ -337,6 +350,10 @@ pub fn Opponent.check_median(self, item: Item, stable: Bool = false) fails Count
     @may_offer(found.input, stable)
       and not has_rank(found.input, item.position, middle, stable)
       and choice_makes(found.mistake, item.position, found.input, middle)
+  }
+
+  claim if not has_rank(@input(), item.position, middle, stable) {
+    fails found and found.input == @input()
   }
 
   @check_rank(item, (@size - 1) / 2, stable)

@@ -25,6 +25,11 @@ pub spec fn looks_sorted(order: [Position], input: [Int]) -> Bool {
     and is_ascending(order, input, false)
 }
 
+// Whether the order repeats or leaves out an item, and these bare integers don't show it.
+pub spec fn hides_loss(order: [Position], input: [Int]) -> Bool {
+  not has_each_once(order, input.size) and looks_sorted(order, input)
+}
+
 pub spec fn has_each_once(order: [Position], size: Int) -> Bool {
   (every item in order { item < size })
     and (every item in 0..size {

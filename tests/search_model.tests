@@ -73,6 +73,12 @@ fn is_right(routine: Routine, wanted: Wanted?, stable: Bool, input: [Int]) -> Bo
   order.sorted() == right.sorted() and order.map(position => input[position]).is_sorted()
 }
 
+// Whether the routine loses an item, and still gives these integers in order.
+fn hides_loss(routine: Routine, input: [Int]) -> Bool {
+  (order, _) = perform(routine, input.size, question => reply_from(input, question))
+  Set.of(order).size < input.size and order.map(position => input[position]) == input.sorted()
+}
+
 // Also lists each run's integers and replies.
 fn search_routine(
   search: Search,
@@ -144,6 +150,11 @@ fn agrees_with_every_input(search: Search, routine: Routine, wanted: Wanted?) {
       path = replies_on(routine, found.input)
       expect search.stable or ties_are_forced(found.input, paths[path])
       expect runs[runs.size - 1].1 == path and runs[runs.size - 1].0.size == size
+
+      own = runs[runs.size - 1].0
+      expect found.input == own
+        or is_right(routine, wanted, search.stable, own)
+        or (wanted is none and hides_loss(routine, own))
       return
     }
 
