@@ -32,7 +32,7 @@ fn main() {
 ```
 ```text
 5 comparisons, as on [2, 0, 2, 1, 1]
-item 0 is put before item 1, which is less, on the input [3, 0, 2, 1, 1]
+item 0 is put before item 1, which is less, on the input [2, 0, 2, 1, 1]
 ```
 In a test, write `expect opponent.check_sorted(items) succeeds`. demo/main.stet also slows down a quicksort, and catches a hasty median and an unstable merge.
 
@@ -49,6 +49,8 @@ In a test, write `expect opponent.check_sorted(items) succeeds`. demo/main.stet 
 | `check_minimum(item)`, `check_median(item)`, `check_rank(item, rank)` | Check a selection. Ranks count from 0, and the median of an even number is the lower middle item. |
 
 A check fails with a `Counterexample`, which has the `input` and the `mistake` that's made on it. Each takes `stable: true`, to ask that tied items keep their places too.
+
+If your answer is already wrong on the opponent's own integers, counting stability if you asked for it, the counterexample is those integers, as `input()` gives them. The exception is a sort that repeats or leaves out an item, where those bare integers would still come out sorted.
 
 **A verdict is about one run.** It says that the answer is right for every input that takes the same path through your routine. To reach other paths, try several sizes and tie sizes, and both strategies. In particular, `compare` never says `:equal` of two different items unless `tie_size` is over 1.
 
@@ -169,6 +171,8 @@ A request that can't be met fails with a `RangeError`, which prints its reason:
 - `:least_above_greatest(least, greatest)`, even for an empty input.
 - `:too_narrow(least, greatest, needed)`, if the range has fewer integers than the input has different values. Squeezing them in would add ties, which could send your routine down another path. To fit 1,000 items into bytes, start the opponent with a `tie_size` of 4.
 
+A counterexample that's the opponent's own integers fits every range that they fit. **Any other may break a tie, and so need a wider range.** You get one of those if your answer happens to be right on the opponent's integers, or if their ties hide that your sort repeats or leaves out an item.
+
 ## Strategies
 - `:least_informative` gives the answer that your routine could best have guessed. It's a heuristic, and barely slows some routines, such as heapsort. It takes about size² / 4 bytes. At 10,000 items a merge sort takes seconds, and a quadratic run can take over a minute.
 - `:bad_pivots` is McIlroy's adversary for quicksort and quickselect. It takes constant time for each comparison, so it can play a million items. It's easy on routines that look for sorted runs.
@@ -188,6 +192,7 @@ For every size, strategy, seed and series of questions:
 - `replaying` answers every question as its integers would, and its `input()` has their order and their ties.
 - A check passes only if the answer is right for every list of integers that would have given the same answers. That includes stability, if you ask for it.
 - When a check fails, its input reproduces every answer, your routine's answer is wrong on it, and its `mistake` is true of it. So a correct routine is never accused.
+- If your answer is wrong on `input()`, counting stability if you ask for it, the check fails with those very integers. The exception is a lost item that they wouldn't show.
 - Your sort's output is visibly wrong on a counterexample's integers, if it would be on any that give the same answers. The exception is when the mistake is a swapped tie. Bare integers can't show that, or an item that's repeated in place of an equal one, so use records to see those.
 - Given valid arguments, every call of an opponent ends without a panic, so a check always passes or gives a counterexample.
 - Unless you name a range, returned integers count up from 0 with no gaps. `input()` has exactly the opponent's ties, and with a `tie_size` of 1 there are none. A counterexample adds no ties unless you ask for stability.
@@ -215,6 +220,7 @@ These are only tested:
 - That ties come in groups of the size that you asked for, and what the seed does and doesn't change.
 - That a routine with no opponent can't read, compare or forge an item, or print one except by `trace`. The compiler enforces that, and a script tries each way. A routine that's given an opponent, or makes its own, can read positions and make items, and one that's given a search's run can read its integers. That can't get it a pass, but the returned integers may not repeat its run.
 - That a search runs each path exactly once, so that `paths` is exact, and that its integers have no needless ties.
+- That a search's counterexample is its last run's own integers, when a check's would be.
 - That a search reaches a verdict when it should: it only gives up when its runs are spent, and only says `:not_repeatable` of a routine that isn't repeatable.
 - A search's limit on comparisons, and the logging of a crash.
 - That a search passes on your routine's questions and its answer unchanged, and checks the right rank for a `:minimum`, a `:median` or a `:rank(n)`.

@@ -300,9 +300,7 @@ pub fn Opponent.check_rank(self, item: Item, rank: Size, stable: Bool = false)
     fails found and found.input == @input()
   }
 
-  refuting = refute_rank(@comparisons, @input(), item.position, rank, stable) else return
-  input = ranks(refuting)
-  proof selection.renumbering_keeps_rank(refuting, input, item.position, rank, stable)
+  input = refute_rank(@comparisons, @input(), item.position, rank, stable) else return
   fail Counterexample { input, mistake: :wrong_item(item.position, item_at_rank(input, rank)) }
 }
 

@@ -6,7 +6,7 @@
 import ./comparisons { Comparison, Position, max_items, reproduces }
 import ./counterexample { Mistake }
 import ./graph { Direction, Graph }
-import ./ranks { adds_no_ties, compare_alike }
+import ./ranks { adds_no_ties, compare_alike, has_no_gaps, ranks }
 
 // Whether sorting the input could put this item at this rank. A stable sort has no choice about it.
 pub spec fn has_rank(input: [Int], item: Position, rank: Int, stable: Bool) -> Bool {
@@ -56,7 +56,7 @@ pub proof fn renumbering_keeps_rank(a: [Int], b: [Int], item: Position, rank: In
 }
 
 // Returns an input that fits the comparisons and gives the item some other rank, if there is one.
-// `example` is any input that fits them.
+// `example` is any input that fits them, and is the one that's returned if it will do.
 pub fn refute_rank(
   comparisons: [Comparison],
   example: [Int],
@@ -65,13 +65,14 @@ pub fn refute_rank(
   stable: Bool,
 ) -> List<Int>? {
   require item < example.size, rank < example.size
-  proved require example.size <= max_items, reproduces(example, comparisons)
+  proved require example.size <= max_items, reproduces(example, comparisons), has_no_gaps(example)
   proved require every value in example { 0 <= value < example.size }
 
   claim if result is some(input) {
     input.size == example.size
       and reproduces(input, comparisons)
       and not has_rank(input, item, rank, stable)
+      and has_no_gaps(input)
       and (stable or adds_no_ties(input, example))
   } else {
     every input: List<Int> {
@@ -81,6 +82,13 @@ pub fn refute_rank(
     }
   }
 
+  claim if not has_rank(example, item, rank, stable) { result is some(input) and input == example }
+
+  if count_passed(example, item, :up, stable) > rank
+      or count_passed(example, item, :down, stable) > example.size - 1 - rank {
+    return example
+  }
+
   highest = Graph.new(example.size, comparisons, :up).push(example, item, adds_ties: stable)
   prove every input: List<Int> {
     if input.size == example.size and reproduces(input, comparisons) {
@@ -88,7 +96,11 @@ pub fn refute_rank(
     }
   }
 
-  if count_passed(highest, item, :up, stable) > rank { return highest }
+  if count_passed(highest, item, :up, stable) > rank {
+    proof renumbering_keeps_rank(highest, ranks(highest), item, rank, stable)
+    return ranks(highest)
+  }
+
   lowest = Graph.new(example.size, comparisons, :down).push(example, item, adds_ties: stable)
   prove every input: List<Int> {
     if input.size == example.size and reproduces(input, comparisons) {
@@ -96,7 +108,11 @@ pub fn refute_rank(
     }
   }
 
-  if count_passed(lowest, item, :down, stable) > example.size - 1 - rank { return lowest }
+  if count_passed(lowest, item, :down, stable) > example.size - 1 - rank {
+    proof renumbering_keeps_rank(lowest, ranks(lowest), item, rank, stable)
+    return ranks(lowest)
+  }
+
   none
 }
 

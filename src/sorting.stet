@@ -82,7 +82,7 @@ pub spec fn is_repeated(order: [Position], item: Position) -> Bool {
 }
 
 // Returns an input that fits the comparisons and that this order doesn't sort, if there is one.
-// `example` is any input that fits them.
+// `example` is any input that fits them, and is the one that's returned if it will do.
 pub fn refute_order(
   comparisons: [Comparison],
   example: [Int],
@@ -110,7 +110,13 @@ pub fn refute_order(
     }
   }
 
+  claim if not sorts(order, example, stable) { result is some(found) and found.input == example }
+
   places = find_places(order, example.size) catch mistake {
+    return Counterexample { input: example, mistake }
+  }
+
+  if find_mistake(order, example, stable) is some(mistake) {
     return Counterexample { input: example, mistake }
   }
 
@@ -127,7 +133,8 @@ pub fn refute_order(
   }
 
   input = ranks(pushed)
-  Counterexample { input, mistake: find_mistake(order, input, stable) }
+  mistake = find_mistake(order, input, stable) else panic("the item has passed one that follows it")
+  Counterexample { input, mistake }
 }
 
 // Returns where each item is in the order, and fails unless each is there exactly once.
@@ -318,13 +325,13 @@ spec fn are_tied(order: [Position], input: [Int], start: Int, end: Int) -> Bool 
     and every at in start..end { input[order[at]] == input[order[start]] }
 }
 
-// Returns the first two neighbors that are the wrong way round for this input.
-fn find_mistake(order: [Position], input: [Int], stable: Bool) -> Mistake {
+// Returns the first two neighbors that are the wrong way round for this input, if any are.
+fn find_mistake(order: [Position], input: [Int], stable: Bool) -> Mistake? {
   proved require every item in order { item < input.size }
-  proved require not is_ascending(order, input, stable)
 
   claim never panics
-  claim order_makes(result, order, input, stable)
+  claim (result is none) == is_ascending(order, input, stable)
+  claim if result is some(mistake) { order_makes(mistake, order, input, stable) }
 
   for at in 1..order.size {
     (first, second) = (order[at - 1], order[at])
@@ -334,5 +341,5 @@ fn find_mistake(order: [Position], input: [Int], stable: Bool) -> Mistake {
     }
   }
 
-  panic("an order that isn't ascending has two such neighbors")
+  none
 }
