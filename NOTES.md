@@ -15,7 +15,7 @@
 9. The mistake that a counterexample names really happens on its input.
 10. If any integers that fit the comparisons would come out of my sort wrong, the ones that I get back do, unless the mistake is a swapped tie.
 11. A search never gives answers that no integers could, and the same request always gets the same result.
-12. A search's memory doesn't grow with the number of its runs.
+12. A search's memory doesn't grow with the number of its runs, however my routine words its questions.
 13. A run whose answer went unchecked never counts as right.
 14. Every integer that I get for a range is within that range.
 15. Integers for a range have the order and the ties of those that I get with no range, and asking for them changes no other answer.

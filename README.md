@@ -92,8 +92,8 @@ fn main() {
 right on every path
   size 2: 2 paths of 1 comparison
   size 3: 6 paths of 2 to 3 comparisons, with the most on [0, 2, 1]
-  size 4: 24 paths of 3 to 6 comparisons, with the most on [0, 3, 2, 1]
-  size 5: 120 paths of 4 to 10 comparisons, with the most on [0, 4, 3, 2, 1]
+  size 4: 24 paths of 3 to 6 comparisons, with the most on [1, 3, 2, 0]
+  size 5: 120 paths of 4 to 10 comparisons, with the most on [2, 4, 3, 0, 1]
 wrong: item 1 is chosen in place of item 0, on the input [0, 0]
 ```
 In a test, write `expect search.sort(routine) is :right(_)`. demo/main.stet also searches the hasty median and a merge sort.
@@ -123,7 +123,7 @@ A `run` answers `less`, `at_most` and `compare`, in any mix. With `sort`, your r
 
 A run's integers are settled before it starts, so the last ones in the log are those that you want. A failed test shows the end of its log too.
 
-**Practical sizes** are up to 8 or 9 for a sort. A built program makes a million runs in about five seconds, and a test is several times slower. Memory doesn't grow with the runs. Questions whose answers were already implied slow it down: one run that ends by comparing every pair of 200 sorted items takes seconds.
+**Practical sizes** are up to 8 or 9 for a sort. A built program makes a million runs in about five seconds, and a test is several times slower. Memory depends on the size and on the longest run, and doesn't grow with the number of runs. Questions whose answers were already implied slow it down: one run that ends by comparing every pair of 200 sorted items takes seconds.
 
 | Routine | Greatest size in a million runs, from size 0 | Paths at that size |
 |-|-:|-:|
@@ -222,6 +222,7 @@ These are only tested:
 - That a search runs each path exactly once, so that `paths` is exact, and that its integers have no needless ties.
 - That a search's counterexample is its last run's own integers, when a check's would be.
 - That a search reaches a verdict when it should: it only gives up when its runs are spent, and only says `:not_repeatable` of a routine that isn't repeatable.
+- That a search's memory doesn't grow with its runs.
 - A search's limit on comparisons, and the logging of a crash.
 - That a search passes on your routine's questions and its answer unchanged, and checks the right rank for a `:minimum`, a `:median` or a `:rank(n)`.
 - Which reason a refused range gives, and that a million items are spread in reasonable time.

@@ -13,7 +13,7 @@ test "the demo finds all three faults, and settles two searches" {
     "search of merge sort: right on every path",
     "  size 4: 24 paths of 4 to 5 comparisons, with the most on [0, 3, 1, 2]",
     "  size 5: 120 paths of 5 to 8 comparisons, with the most on [0, 4, 3, 1, 2]",
-    "  size 6: 720 paths of 7 to 11 comparisons, with the most on [4, 0, 1, 5, 2, 3]",
-    "  size 7: 5,040 paths of 9 to 14 comparisons, with the most on [5, 0, 1, 2, 6, 3, 4]",
+    "  size 6: 720 paths of 7 to 11 comparisons, with the most on [5, 1, 3, 2, 4, 0]",
+    "  size 7: 5,040 paths of 9 to 14 comparisons, with the most on [6, 2, 4, 5, 1, 0, 3]",
   ]
 }

@@ -2,10 +2,14 @@
 //
 // A run is only planned as far as the answer that sets it apart from the earlier ones. Its integers
 // settle the rest, and each other answer that it could have got from there on is kept as a fork.
+// Forks hold no integers, since they can be left waiting by any number of runs. Each run's integers
+// are made from those of the run before.
 
-import ./comparisons { Comparison, Relation, holds, max_items, reproduces }
+import ./comparisons { Comparison, Position, Relation, holds, max_items, reproduces }
 import ./fitting { fit_last }
 import ./ranks { has_no_gaps, has_no_ties }
+import ./sorting { sorts }
+import ./untying { untie_along }
 
 // A kind of comparison, and what its answers reveal.
 pub table Operator | answers: [Relation] {
@@ -14,14 +18,16 @@ pub table Operator | answers: [Relation] {
   compare          | [:less, :equal, :greater]
 }
 
-// An answer that's yet to be tried, after the plan's first `depth` answers. The example fits those,
-// and only has the ties that they force.
-data Fork { depth: Size, answer: Comparison, example: Frozen<List<Int>> }
+// An answer that's yet to be tried, after the plan's first `depth` answers.
+data Fork { depth: Size, answer: Comparison }
 
 pub type Paths {
   pub readonly allows_ties: Bool,
   // The integers for the next run.
   pub readonly input: List<Int>,
+  // The items in ascending order of `input`. Tied items stay in the order that they had before
+  // they tied, so that they can be parted again when the answer that tied them is taken back.
+  order: List<Position>,
   // The questions and answers that the next run has to begin with.
   operators: List<Operator> = [],
   plan: List<Comparison> = [],
@@ -30,7 +36,8 @@ pub type Paths {
 }
   claim @input.size <= max_items and has_no_gaps(@input)
   claim is_example(@input, @input.size, @allows_ties, @plan)
-  claim every fork in @forks { fork.is_on(@plan, @input.size, @allows_ties) }
+  claim @order.size == @input.size and sorts(@order, @input, false)
+  claim every fork in @forks { fork.is_on(@plan, @input.size) }
   claim is_deepest_last(@forks)
 
 pub fn Paths.new(size: Size, allows_ties: Bool) -> Paths {
@@ -41,7 +48,11 @@ pub fn Paths.new(size: Size, allows_ties: Bool) -> Paths {
     if is_allowed(input, size, allows_ties) { result.awaits(input) }
   }
 
-  Paths { allows_ties, input: List.filled_by(size, position => position) }
+  Paths {
+    allows_ties,
+    input: List.filled_by(size, position => position),
+    order: List.filled_by(size, position => u32(position)),
+  }
 }
 
 // Whether a run on `input` began by asking what the earlier runs asked after the same answers.
@@ -67,13 +78,14 @@ pub fn Paths.advance(edit self, operators: [Operator], comparisons: [Comparison]
     if (old self).awaits(input) and not reproduces(input, comparisons) { result and @awaits(input) }
   }
 
-  @forks.append(forks_from(@plan.size, operators, comparisons, Frozen.of(@input)))
+  @forks.append(forks_from(@plan.size, operators, comparisons))
   var plan = copy comparisons
   while @forks.pop() is some(fork) {
     decreases @forks.size
 
     invariant is_deepest_last(@forks)
-    invariant every each in @forks { each.is_on(plan, @input.size, @allows_ties) }
+    invariant every each in @forks { each.is_on(plan, @input.size) }
+    invariant every each in @forks { reproduces(@input, plan[..each.depth]) }
     invariant every input: List<Int> {
       if (old self).awaits(input) and not reproduces(input, comparisons) {
         any each in @forks { each.is_taken(plan, input) }
@@ -82,7 +94,9 @@ pub fn Paths.advance(edit self, operators: [Operator], comparisons: [Comparison]
 
     plan.truncate(fork.depth)
     plan.push(fork.answer)
-    @input = fit_last(plan, fork.example.value, @allows_ties) else continue
+    fitted = fit_last(plan, @input, @allows_ties) else continue
+    @order.sort_by_int(item => fitted[item])
+    @input = untie_along(plan, @order, proof_only(fitted))
     @operators = copy operators[..plan.size]
     @plan = plan
     return true
@@ -111,11 +125,8 @@ spec fn is_example(input: [Int], size: Int, allows_ties: Bool, comparisons: [Com
     and every value in input { 0 <= value < size }
 }
 
-spec fn Fork.is_on(self, plan: [Comparison], size: Int, allows_ties: Bool) -> Bool {
-  @depth < plan.size
-    and @answer.left < size
-    and @answer.right < size
-    and is_example(@example.value, size, allows_ties, plan[..@depth])
+spec fn Fork.is_on(self, plan: [Comparison], size: Int) -> Bool {
+  @depth < plan.size and @answer.left < size and @answer.right < size
 }
 
 spec fn Fork.is_taken(self, plan: [Comparison], input: [Int]) -> Bool {
@@ -128,6 +139,10 @@ spec fn gives(input: [Int], each: Comparison) -> Bool {
     and holds(input[each.left], each.relation, input[each.right])
 }
 
+spec fn are_among(comparisons: [Comparison], size: Int) -> Bool {
+  every each in comparisons { each.left < size and each.right < size }
+}
+
 spec fn is_deepest_last(forks: [Fork]) -> Bool {
   every i in 0..forks.size {
     every j in 0..i { forks[j].depth <= forks[i].depth }
@@ -135,26 +150,19 @@ spec fn is_deepest_last(forks: [Fork]) -> Bool {
 }
 
 // Returns the other answers to a run's questions, from the one at `start` on.
-fn forks_from(
-  start: Size,
-  operators: [Operator],
-  comparisons: [Comparison],
-  example: Frozen<List<Int>>,
-) -> List<Fork> {
+fn forks_from(start: Size, operators: [Operator], comparisons: [Comparison]) -> List<Fork> {
   proved require operators.size == comparisons.size, start <= comparisons.size
-  proved require reproduces(example.value, comparisons)
 
   claim never panics
   claim is_deepest_last(result)
   claim every fork in result {
     start <= fork.depth < comparisons.size
-      and fork.example.value == example.value
-      and fork.answer.left < example.value.size
-      and fork.answer.right < example.value.size
+      and fork.answer.left == comparisons[fork.depth].left
+      and fork.answer.right == comparisons[fork.depth].right
   }
 
   claim every input: List<Int> {
-    if input.size == example.value.size and reproduces(input, comparisons[..start]) {
+    if are_among(comparisons, input.size) and reproduces(input, comparisons[..start]) {
       reproduces(input, comparisons) or any fork in result { fork.is_taken(comparisons, input) }
     }
   }
@@ -164,14 +172,13 @@ fn forks_from(
     invariant every each in given { comparisons[..depth].has(each) }
     invariant every fork in forks {
       start <= fork.depth < depth
-        and fork.example.value == example.value
-        and fork.answer.left < example.value.size
-        and fork.answer.right < example.value.size
+        and fork.answer.left == comparisons[fork.depth].left
+        and fork.answer.right == comparisons[fork.depth].right
     }
 
     // An input that leaves the run takes a fork at the first answer where it does.
     invariant every input: List<Int> {
-      if input.size == example.value.size and reproduces(input, comparisons[..start]) {
+      if are_among(comparisons, input.size) and reproduces(input, comparisons[..start]) {
         reproduces(input, comparisons[..depth])
           or any fork in forks { fork.is_taken(comparisons, input) }
       }
@@ -182,7 +189,7 @@ fn forks_from(
     is_new = given.add(comparison)
     if depth < start or not is_new { continue }
     others = other_answers(comparison, operators[depth])
-    forks.append(others.map(answer => Fork { depth, answer, example }))
+    forks.append(others.map(answer => Fork { depth, answer }))
   }
 
   forks

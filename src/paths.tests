@@ -1,19 +1,24 @@
+import random
+
 // Returns the inputs that are given to a routine which asks these questions, whatever it's told.
 fn inputs_for(size: Size, questions: [(u32, Operator, u32)], allows_ties: Bool) -> List<List<Int>> {
   operators = questions.map(question => question.1)
   var paths = Paths.new(size, allows_ties), inputs = List<List<Int>>()
   loop {
     inputs.push(paths.input)
-    comparisons = questions.map(((left, operator, right)) => Comparison {
-      left,
-      relation: answer(paths.input[left], operator, paths.input[right]),
-      right,
-    })
-
+    comparisons = answers_from(paths.input, questions)
     expect paths.expects(operators, comparisons)
     expect paths.forks.size <= 2 * questions.size
     if not paths.advance(operators, comparisons) { return inputs }
   }
+}
+
+fn answers_from(input: [Int], questions: [(u32, Operator, u32)]) -> List<Comparison> {
+  questions.map(((left, operator, right)) => Comparison {
+    left,
+    relation: answer(input[left], operator, input[right]),
+    right,
+  })
 }
 
 fn answer(left: Int, operator: Operator, right: Int) -> Relation {
@@ -48,4 +53,23 @@ test "a run has to begin with the question that was asked before" {
   expect not paths.expects([:compare], [planned])
   expect not paths.expects([:less], [Comparison { left: 0, relation: :at_least, right: 1 }])
   expect not paths.expects([], [])
+}
+
+// With six items, a circle of answers can tie several groups that earlier answers tied.
+test "an input keeps no tie from an answer that was taken back" (seed: Int) {
+  var rng = random.new(seed)
+  questions = List.filled_by(9, _ => {
+    (u32(rng.below(6)), Operator.all[rng.below(3)], u32(rng.below(6)))
+  })
+
+  for input in inputs_for(6, questions, allows_ties: true) {
+    comparisons = answers_from(input, questions)
+    for left, value in input {
+      for right, other in input {
+        if left == right or value != other { continue }
+        parted = Comparison { left: u32(left), relation: :less, right: u32(right) }
+        expect fit_last(comparisons + [parted], input, allows_ties: true) is none
+      }
+    }
+  }
 }

@@ -146,7 +146,11 @@ fn Search.search_size(self, size: ItemCount, max_runs: Size, play: fn([Int]) -> 
     if played.opponent.input() != paths.input { panic("a routine swapped its run for another") }
     comparisons = played.opponent.comparisons
     if not paths.expects(played.operators, comparisons) { fail :not_repeatable }
-    @check(played) catch found { fail :wrong(found) }
+    @check(played) catch found {
+      prove @counts(found.input, size)
+
+      fail :wrong(found)
+    }
 
     count_path(edit figures, paths.input, comparisons.size)
     if not paths.advance(played.operators, comparisons) { return figures }

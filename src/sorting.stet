@@ -165,7 +165,7 @@ fn find_places(order: [Position], size: Size) -> List<Size> fails Mistake {
   known
 }
 
-spec fn are_places(places: [Size], order: [Position]) -> Bool {
+pub spec fn are_places(places: [Size], order: [Position]) -> Bool {
   places.size == order.size
     and (every item, place in places { place < order.size and order[place] == item })
     and every at, item in order { item < places.size and places[item] == at }

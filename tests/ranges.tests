@@ -94,8 +94,8 @@ test "a search's worst case can be given in years" {
       .sort((edit run, edit items) => { insertion_sort(edit items, (a, b) => run.less(a, b)) }))
     else panic("one size was searched")
 
-  expect figures.worst_case_in_range(1900, 2000) == [1900, 2000, 1975, 1950, 1925]
-  expect figures.worst_case == [0, 4, 3, 2, 1]
+  expect figures.worst_case_in_range(1900, 2000) == [1950, 2000, 1975, 1900, 1925]
+  expect figures.worst_case == [2, 4, 3, 0, 1]
   expect figures.worst_case_in_range(1900, 1903) fails :too_narrow(1900, 1903, 5)
   expect figures.worst_case_in_range(5, 4) fails :least_above_greatest(5, 4)
 }
