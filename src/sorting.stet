@@ -122,6 +122,9 @@ pub fn refute_order(
 
   up = Graph.new(example.size, comparisons, :up)
   down = Graph.new(example.size, comparisons, :down)
+
+  // An importer's `stet prove` may not find this by itself.
+  proof same_links_mirror(up, down)
   at = try find_doubtful(up, down, order, places, stable, proof_only(example))
   pushed = up.push(example, order[at], adds_ties: stable)
 

@@ -142,6 +142,15 @@ pub spec fn mirrors(up: Graph, down: Graph) -> Bool {
   }
 }
 
+proof fn same_links_mirror(up: Graph, down: Graph) {
+  require down.direction is :down
+  require every low: Position, high: Position, is_strict: Bool {
+    up.has_link(low, high, is_strict) == down.has_link(low, high, is_strict)
+  }
+
+  claim mirrors(up, down)
+}
+
 spec fn has_link_back(
   down: Graph,
   order: [Position],
