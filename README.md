@@ -171,6 +171,8 @@ A request that can't be met fails with a `RangeError`, which prints its reason:
 - `:least_above_greatest(least, greatest)`, even for an empty input.
 - `:too_narrow(least, greatest, needed)`, if the range has fewer integers than the input has different values. Squeezing them in would add ties, which could send your routine down another path. To fit 1,000 items into bytes, start the opponent with a `tie_size` of 4.
 
+**Ties can all but disarm `:bad_pivots`,** and make a quadratic sort look safe. On 1,000 items, a dual-pivot quicksort whose pivots are its first and last items makes 499,500 comparisons against it with no ties, and only 20,661 with a `tie_size` of 4. With those ties, `:least_informative` still gets 128,745. So judge speed with no ties too, and with both strategies.
+
 A counterexample that's the opponent's own integers fits every range that they fit. **Any other may break a tie, and so need a wider range.** You get one of those if your answer happens to be right on the opponent's integers, or if their ties hide that your sort repeats or leaves out an item.
 
 ## Strategies
