@@ -9,7 +9,7 @@
 3. My routine's answer is accepted only if it's right for every input that fits the comparisons it made.
 4. Any other answer comes back with an input that reproduces the run, and on which the answer is wrong. So a correct routine is never accused.
 5. When I ask for stability, an answer that could move tied items out of their places is rejected.
-6. The opponent is unhelpful: with no ties, both strategies drive quicksort to quadratic time, and `:least_informative` does the same to insertion sort.
+6. The opponent is unhelpful: with no ties, both strategies drive quicksort to quadratic time, and `:least_informative` does the same to insertion sort. The exception, for `:bad_pivots` alone, is a quicksort that first checks whether its input is sorted.
 7. A routine that holds no opponent, and no search's run, can only learn about its items by comparing them, and can't make new ones.
 8. A replay answers as its integers would.
 9. The mistake that a counterexample names really happens on its input.

@@ -31,3 +31,21 @@ test dual_pivot_comparisons {
   :bad_pivots, 4        => 20_661
   :least_informative, 4 => 128_745
 }
+
+fn comparisons_unless_sorted(strategy: Strategy) -> Int {
+  var opponent = Opponent.new(1000, strategy), items = opponent.items()
+  for at in 1..items.size {
+    if opponent.less(items[at], items[at - 1]) {
+      quicksort(edit items, (a, b) => opponent.less(a, b))
+      break
+    }
+  }
+
+  expect opponent.check_sorted(items) succeeds
+  opponent.comparisons.size
+}
+
+test "a quicksort that first checks for sorted input escapes only bad pivots" {
+  expect comparisons_unless_sorted(:bad_pivots) == 999
+  expect comparisons_unless_sorted(:least_informative) > 250_000
+}
