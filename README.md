@@ -121,7 +121,11 @@ A `run` answers `less`, `at_most` and `compare`, in any mix. With `sort`, your r
 
     Log.line("trying {run.input()}")
 
-A run's integers are settled before it starts, so the last ones in the log are those that you want. A failed test shows the end of its log too.
+A run's integers are settled before it starts, so the last ones in the log are those that you want. A failed test shows the end of its log too, with two limits:
+- It cuts a long line, after about 220 integers.
+- If your routine loops without comparing, the test runs out of time, and shows no log.
+
+In either case, run the search in a built program, whose log shows the whole line.
 
 **Practical sizes** are up to 8 or 9 for a sort. A built program makes a million runs in about five seconds, and a test is several times slower. Memory depends on the size and on the longest run, and doesn't grow with the number of runs. Questions whose answers were already implied slow it down: one run that ends by comparing every pair of 200 sorted items takes seconds.
 
