@@ -1,7 +1,7 @@
 # Notes
 
 ## Open questions about the spec
-- What should a range give if it has fewer integers than the input has different values, such as signed bytes for 1,000 distinct items? Spacing them evenly would make different values tie, which can change a comparison's answer, hide a mistake or make a worst case faster (rules 2, 4, 9, 10 and 20). So it's refused, as a request that can't be met. That's so even if the comparisons made so far wouldn't notice the new ties, since it would no longer be the same input.
+None.
 
 ## Rules that must always hold
 1. The opponent never contradicts an earlier answer, directly or through a chain.
@@ -20,13 +20,14 @@
 14. Every integer that I get for a range is within that range.
 15. Integers for a range have the order and the ties of those that I get with no range, and asking for them changes no other answer.
 16. If my answer is wrong on the opponent's own integers, counting stability if I asked for it, they're my counterexample, so it fits every range that they fit. That goes for every check, also in a search. The one exception is a lost item that those bare integers wouldn't show.
+17. A range that has fewer integers than the input has different values is refused, even where the comparisons so far wouldn't notice the new ties.
 
 And for a routine that depends only on its answers:
 
-17. A search runs it exactly once for each path.
-18. A search says "right" only if it's right on every list of integers of those sizes, or every list without ties if I promised that.
-19. No such list takes fewer or more comparisons than the search reports.
-20. It's wrong on a search's counterexample, which is of the smallest searched size that has one, and it takes the most comparisons on a worst case.
+18. A search runs it exactly once for each path.
+19. A search says "right" only if it's right on every list of integers of those sizes, or every list without ties if I promised that.
+20. No such list takes fewer or more comparisons than the search reports.
+21. It's wrong on a search's counterexample, which is of the smallest searched size that has one, and it takes the most comparisons on a worst case.
 
 ## Other rules that a user would notice
 - Inputs may have ties, so "not less" leaves a tie possible. Only a search can be promised that there are none.
