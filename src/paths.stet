@@ -85,12 +85,14 @@ pub fn Paths.advance(edit self, operators: [Operator], comparisons: [Comparison]
 
     invariant is_deepest_last(@forks)
     invariant every each in @forks { each.is_on(plan, @input.size) }
-    invariant every each in @forks { reproduces(@input, plan[..each.depth]) }
     invariant every input: List<Int> {
       if (old self).awaits(input) and not reproduces(input, comparisons) {
         any each in @forks { each.is_taken(plan, input) }
       }
     }
+
+    // The last run's integers lead to every fork that's waiting, so none needs its own.
+    invariant every each in @forks { reproduces(@input, plan[..each.depth]) }
 
     plan.truncate(fork.depth)
     plan.push(fork.answer)

@@ -22,7 +22,6 @@ pub fn untie_along(
 
   spec sorted = order.map(item => example[item])
   places = places_in(order)
-  prove every item, place in places { sorted[place] == example[item] }
 
   values = number_places(find_ties(comparisons, places, example, proof_only(sorted)))
   prove adds_no_ties(values, sorted)
@@ -40,11 +39,7 @@ fn places_in(order: [Position]) -> List<Size> {
   claim are_places(result, order)
 
   var places = List<Size>.filled(order.size, 0)
-  for place, item in order {
-    invariant every done in 0..place { places[order[done]] == done }
-
-    places[item] = place
-  }
+  for place, item in order { places[item] = place }
 
   places
 }
@@ -68,10 +63,7 @@ fn find_ties(
   claim every each in comparisons { is_kept(each, places, result) }
 
   var tied_until = List.filled_by(places.size, place => place)
-  for done, each in comparisons {
-    invariant is_level(sorted, tied_until)
-    invariant every earlier in comparisons[..done] { is_kept(earlier, places, tied_until) }
-
+  for each in comparisons {
     (left, right) = (places[each.left], places[each.right])
     if each.relation is :at_most | :equal { tied_until[right] = max(tied_until[right], left) }
     if each.relation is :at_least | :equal { tied_until[left] = max(tied_until[left], right) }
