@@ -1,5 +1,5 @@
 import sort_opponent { Comparison, Opponent, Strategy }
-import ./games { Question, Reply, ask, reply_from }
+import ./helpers/games { Question, Reply, ask, reply_from }
 
 test "each answer is recorded as no more than it revealed" {
   var opponent = Opponent.replaying([50, -7, 50])

@@ -1,6 +1,6 @@
 import sort_opponent { Counterexample, Opponent }
 import ../demo/routines { hasty_median, insertion_sort, quicksort }
-import ./searches { figures_of, only }
+import ./helpers/searches { figures_of, only }
 
 const lowest = Int.min_value()
 const highest = Int.max_value()

@@ -3,7 +3,7 @@
 import sort_opponent { Item, Run, Search }
 import tasks
 import ../demo/routines { insertion_sort }
-import ./searches { only }
+import ./helpers/searches { only }
 
 // The ways to learn whether a < b. With `then`, a question that may not settle it comes first.
 type Wording =

@@ -1,7 +1,7 @@
 // Compares a search of a generated routine with running that routine on every list of integers.
 
 import sort_opponent { Item, Outcome, Run, Search, Wanted }
-import ./games { Operator, Question, Reply, every_list, reply_from, stable_order }
+import ./helpers/games { Operator, Question, Reply, every_list, reply_from, stable_order }
 
 // What a routine does to the two places that it asked about, after a "yes" or a "less".
 type Reaction = nothing | swap | overwrite | skip_next | stop

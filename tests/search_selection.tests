@@ -1,6 +1,6 @@
 import sort_opponent { Counterexample, Item, Run, Search, Wanted }
 import ../demo/routines { hasty_median, quickselect }
-import ./searches { figures_of, only, stable_up_to_five, up_to_five }
+import ./helpers/searches { figures_of, only, stable_up_to_five, up_to_five }
 
 test "the hasty median is caught without a seed" {
   outcome = only(3).select(:median, (edit run, edit items) => {

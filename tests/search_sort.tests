@@ -2,7 +2,7 @@ import sim
 import sort_opponent { Counterexample, Item, Run, Search }
 import tasks
 import ../demo/routines { insertion_sort, merge_sort }
-import ./searches { figures_of, only, paths_of, stable_up_to_five, up_to_five }
+import ./helpers/searches { figures_of, only, paths_of, stable_up_to_five, up_to_five }
 
 fn insertion(edit run: Run, edit items: List<Item>) {
   insertion_sort(edit items, (a, b) => run.less(a, b))

@@ -1,6 +1,6 @@
 import sort_opponent { Counterexample, Opponent, Strategy }
 import ../demo/routines { quickselect }
-import ./games { FewQuestions, SmallInput, inputs_that_fit, stable_order }
+import ./helpers/games { FewQuestions, SmallInput, inputs_that_fit, stable_order }
 
 test "a minimum that skips the last item is caught" {
   var opponent = Opponent.replaying([1, 2, 3])

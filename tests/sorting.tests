@@ -1,7 +1,7 @@
 import random
 import sort_opponent { Counterexample, Mistake, Opponent, Strategy }
 import ../demo/routines { insertion_sort, merge_sort, quicksort }
-import ./games {
+import ./helpers/games {
   FewQuestions, Operator, Question, SmallInput, ask, every_list, inputs_that_fit, stable_order,
 }
 
