@@ -1,12 +1,8 @@
 // An answer that's wrong on the opponent's own integers gets those as its counterexample.
 
-import sort_opponent { Counterexample, Opponent, Strategy }
+import sort_opponent { Opponent, Strategy }
 import ../demo/routines { merge_sort }
-
-fn counterexample_of(check: fn() fails Counterexample) -> Counterexample {
-  check() catch found { return found }
-  panic("the answer was accepted")
-}
+import ./helpers/runs { counterexample_of }
 
 // This has a bug: its last merge takes from the halves in turn, without comparing.
 fn alternating_sort<T: Copy + Owned>(edit items: [T], less: fn(T, T) -> Bool) {

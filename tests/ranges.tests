@@ -1,5 +1,6 @@
 import sort_opponent { Counterexample, Opponent }
 import ../demo/routines { hasty_median, insertion_sort, quicksort }
+import ./helpers/runs { Counter }
 import ./helpers/searches { figures_of, only }
 
 const lowest = Int.min_value()
@@ -58,13 +59,9 @@ test "quicksort is as slow on 16-bit samples" {
   var opponent = Opponent.new(1000, :bad_pivots), items = opponent.items()
   quicksort(edit items, (a, b) => opponent.less(a, b))
 
-  var samples = opponent.input_in_range(0, 65535), count = 0
-  quicksort(edit samples, (a, b) => {
-    count += 1
-    a < b
-  })
-
-  expect count == 251_500
+  var samples = opponent.input_in_range(0, 65535), counter = Counter {}
+  quicksort(edit samples, (a, b) => counter.less(a, b))
+  expect counter.comparisons == 251_500
   expect samples[0] == 0 and samples[999] == 65535
 }
 

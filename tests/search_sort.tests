@@ -2,6 +2,7 @@ import sim
 import sort_opponent { Counterexample, Item, Run, Search }
 import tasks
 import ../demo/routines { insertion_sort, merge_sort }
+import ./helpers/runs { Counter }
 import ./helpers/searches { figures_of, only, paths_of, stable_up_to_five, up_to_five }
 
 fn insertion(edit run: Run, edit items: List<Item>) {
@@ -91,13 +92,9 @@ test "merge sort's worst case for eight items is 17 comparisons" {
   [figures] = figures_of(outcome) else panic("one size was searched")
   expect (figures.paths, figures.fewest, figures.most) == (40_320, 12, 17)
 
-  var numbers = copy figures.worst_case, count = 0
-  merge_sort(edit numbers, (a, b) => {
-    count += 1
-    a < b
-  })
-
-  expect count == 17
+  var numbers = copy figures.worst_case, counter = Counter {}
+  merge_sort(edit numbers, (a, b) => counter.less(a, b))
+  expect counter.comparisons == 17
 }
 
 fn unstable_merge(edit run: Run, edit items: List<Item>) {

@@ -1,6 +1,7 @@
 import sort_opponent { Counterexample, Opponent, Strategy }
 import ../demo/routines { quickselect }
 import ./helpers/games { FewQuestions, SmallInput, inputs_that_fit, stable_order }
+import ./helpers/runs { counterexample_of }
 
 test "a minimum that skips the last item is caught" {
   var opponent = Opponent.replaying([1, 2, 3])
@@ -89,10 +90,6 @@ test "a routine that assumes distinct values isn't refuted with ties" (seed: Int
   var opponent = Opponent.new(6, :least_informative, seed)
   items = opponent.items()
   for other in items[1..5] { _ = opponent.less(items[0], other) }
-  opponent.check_median(items[0]) catch found {
-    expect found.input.sorted() == [0, 1, 2, 3, 4, 5]
-    return
-  }
-
-  panic("a median was accepted though one item was never compared")
+  found = counterexample_of(() => opponent.check_median(items[0]))
+  expect found.input.sorted() == [0, 1, 2, 3, 4, 5]
 }

@@ -1,5 +1,6 @@
 import sort_opponent { Opponent, Strategy }
 import ../demo/routines { insertion_sort, merge_sort, quickselect, quicksort }
+import ./helpers/runs { Counter }
 
 // A random input takes about 2,500 comparisons.
 test "quicksort is driven to quadratic time, and the integers repeat the run" {
@@ -7,13 +8,9 @@ test "quicksort is driven to quadratic time, and the integers repeat the run" {
   quicksort(edit items, (a, b) => opponent.less(a, b))
   expect opponent.comparisons.size >= 300 * 300 / 5
 
-  var numbers = opponent.input(), count = 0
-  quicksort(edit numbers, (a, b) => {
-    count += 1
-    a < b
-  })
-
-  expect count == opponent.comparisons.size
+  var numbers = opponent.input(), counter = Counter {}
+  quicksort(edit numbers, (a, b) => counter.less(a, b))
+  expect counter.comparisons == opponent.comparisons.size
   expect numbers == List.filled_by(300, i => i)
 }
 

@@ -4,6 +4,7 @@ import ../demo/routines { insertion_sort, merge_sort, quicksort }
 import ./helpers/games {
   FewQuestions, Operator, Question, SmallInput, ask, every_list, inputs_that_fit, stable_order,
 }
+import ./helpers/runs { counterexample_of }
 
 test "an order that happens to be right is caught if two neighbors were never compared" {
   var opponent = Opponent.replaying([1, 2, 3])
@@ -53,14 +54,11 @@ fn lossy_sort<T: Copy + Owned>(edit items: [T], less: fn(T, T) -> Bool) {
 test "a sort that loses a tied item gets integers that it doesn't sort" {
   var opponent = Opponent.new(6, each(Strategy.all), tie_size: 2), items = opponent.items()
   lossy_sort(edit items, (a, b) => opponent.less(a, b))
-  opponent.check_sorted(items) catch found {
-    var numbers = copy found.input
-    lossy_sort(edit numbers, (a, b) => a < b)
-    expect numbers != found.input.sorted()
-    return
-  }
+  found = counterexample_of(() => opponent.check_sorted(items))
 
-  panic("the lossy sort was accepted")
+  var numbers = copy found.input
+  lossy_sort(edit numbers, (a, b) => a < b)
+  expect numbers != found.input.sorted()
 }
 
 test "a repeat that stands in for a known equal doesn't hide a missing comparison" {
@@ -103,16 +101,13 @@ test "a merge that takes ties from the right is caught, though the opponent had 
   var opponent = Opponent.new(20, each(Strategy.all)), items = opponent.items()
   merge_sort(edit items, (a, b) => opponent.at_most(a, b))
   expect opponent.check_sorted(items) succeeds
-  opponent.check_sorted(items, stable: true) catch found {
-    // The routine really does go wrong on the integers.
-    var positions = List.filled_by(20, i => i)
-    merge_sort(edit positions, (a, b) => found.input[a] <= found.input[b])
-    expect positions == items.map(item => Int(opponent.position(item)))
-    expect positions != stable_order(found.input)
-    return
-  }
+  found = counterexample_of(() => opponent.check_sorted(items, stable: true))
 
-  panic("the unstable merge was accepted")
+  // The routine really does go wrong on the integers.
+  var positions = List.filled_by(20, i => i)
+  merge_sort(edit positions, (a, b) => found.input[a] <= found.input[b])
+  expect positions == items.map(item => Int(opponent.position(item)))
+  expect positions != stable_order(found.input)
 }
 
 test "a three-way quicksort is caught being unstable once there are ties" {
