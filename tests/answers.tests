@@ -1,5 +1,6 @@
 import sort_opponent { Comparison, Opponent, Strategy }
 import ./helpers/games { Question, Reply, ask, reply_from }
+import ./helpers/runs { counterexample_of }
 
 test "each answer is recorded as no more than it revealed" {
   var opponent = Opponent.replaying([50, -7, 50])
@@ -49,6 +50,16 @@ test "after each answer, the integers give every answer so far" (
   group_sizes = List.filled_by(size.ceil_div(tie_size), rank => input.count(each => each == rank))
   expect group_sizes.sum() == size and group_sizes.all(count => 1 <= count <= tie_size)
   expect group_sizes.count(count => count < tie_size) <= 1
+}
+
+test "an item equals itself, and asking that counts but settles nothing" {
+  var opponent = Opponent.new(2, each(Strategy.all))
+  [a, b] = opponent.items() else panic("there are two items")
+  expect not opponent.less(a, a) and opponent.at_most(a, a) and opponent.compare(a, a) == :equal
+  expect opponent.comparisons.size == 3
+
+  found = counterexample_of(() => opponent.check_sorted([a, b]))
+  expect "{found}" == "item 0 is put before item 1, which is less, on the input [1, 0]"
 }
 
 test "an opponent may have no items" {

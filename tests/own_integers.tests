@@ -58,6 +58,14 @@ test "a swapped tie keeps the other ties of a replay" {
   expect found.in_range(9, 9).input == [9, 9, 9]
 }
 
+test "an item that's left out gets the integers of a replay" {
+  var opponent = Opponent.replaying([9, 2])
+  [a, b] = opponent.items() else panic("there are two items")
+  _ = opponent.less(b, a)
+  found = counterexample_of(() => opponent.check_sorted([b]))
+  expect "{found.in_range(-128, 127)}" == "item 0 is left out, on the input [127, -128]"
+}
+
 test "a tie is broken if the answer is right on the opponent's own integers" {
   opponent = Opponent.replaying([4, 4])
   found = counterexample_of(() => opponent.check_sorted(opponent.items()))

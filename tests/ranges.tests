@@ -55,6 +55,11 @@ test "a range needs an integer for each different value, and not for each item" 
   expect bytes.sorted() == List.filled_by(1024, i => i / 4 - 128)
 }
 
+test "tied items share one integer of a range" {
+  expect replay_in_range([5, 5, 6, 7], 0, 1) fails :too_narrow(0, 1, 3)
+  expect replay_in_range([5, 5, 6, 7], 0, 2) == [0, 0, 1, 2]
+}
+
 test "quicksort is as slow on 16-bit samples" {
   var opponent = Opponent.new(1000, :bad_pivots), items = opponent.items()
   quicksort(edit items, (a, b) => opponent.less(a, b))

@@ -1,5 +1,5 @@
-import sort_opponent { Counterexample, Item, Run, Search, Wanted }
-import ../demo/routines { hasty_median, quickselect }
+import sort_opponent { Counterexample, Item, Outcome, Run, Search, Wanted }
+import ../demo/routines { hasty_median, insertion_sort, quickselect }
 import ./helpers/searches { figures_of, only, stable_up_to_five, up_to_five }
 
 test "the hasty median is caught without a seed" {
@@ -39,6 +39,24 @@ test "a scan by <= is only wrong if ties have to keep their places" {
     == :wrong(Counterexample { input: [0, 0], mistake: :wrong_item(1, 0) })
 }
 
+fn last_maximum(edit run: Run, edit items: List<Item>) -> Item {
+  scan(items, (item, best) => run.at_most(best, item))
+}
+
+fn first_maximum(edit run: Run, edit items: List<Item>) -> Item {
+  scan(items, (item, best) => run.less(best, item))
+}
+
+test "a stable scan for the maximum has to take the last of a tie" {
+  stable = Search { ..only(3), stable: true }
+  [figures] = figures_of(stable.select(:rank(2), last_maximum)) else panic("one size was searched")
+  expect (figures.paths, figures.fewest, figures.most) == (4, 2, 2)
+
+  expect only(3).select(:rank(2), first_maximum) is :right(_)
+  expect "{stable.select(:rank(2), first_maximum)}"
+    == "wrong: item 1 is chosen in place of item 2, on the input [0, 1, 1]"
+}
+
 test "a rank is only searched at the sizes that have it" {
   (least_size, sizes) = each((0, [4, 5]), (5, [5]))
   outcome = Search { least_size, greatest_size: 5 }.select(:rank(3), (edit run, edit items) => {
@@ -46,6 +64,20 @@ test "a rank is only searched at the sizes that have it" {
   })
 
   expect figures_of(outcome).map(figures => figures.size) == sizes
+}
+
+fn search_rank_2(max_runs: Size) -> Outcome {
+  Search { least_size: 0, greatest_size: 4, max_runs }.select(:rank(2), (edit run, edit items) => {
+    insertion_sort(edit items, (a, b) => run.less(a, b))
+    items[2]
+  })
+}
+
+test "a size that's skipped spends no runs" {
+  [three, four] = figures_of(search_rank_2(30)) else panic("two sizes were searched")
+  expect (three.size, three.paths) == (3, 6) and (four.size, four.paths) == (4, 24)
+  expect search_rank_2(0) == :gave_up(3, [])
+  expect search_rank_2(each(6, 29)) == :gave_up(4, [three])
 }
 
 test "a search's median of an even number is the lower middle item" {

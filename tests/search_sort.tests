@@ -41,6 +41,16 @@ test "a run may make exactly as many comparisons as its limit" {
   ) fails tasks.StopReport { reason: :panic, .. }
 }
 
+test "a limit of no comparisons is enough for no item or one" {
+  search = Search { least_size: 0, greatest_size: 1, max_comparisons: 0 }
+  outcome = search.sort((edit _, edit _) => {})
+  expect "{outcome}" == """
+    right on every path
+      size 0: 1 path of 0 comparisons
+      size 1: 1 path of 0 comparisons
+    """
+}
+
 fn ask_often(edit run: Run, edit items: List<Item>, count: Int) {
   for asked in 1..count {
     match asked % 3 {

@@ -51,6 +51,30 @@ test "the median of an even number is the lower middle item" {
   expect opponent.check_rank(b, 1) succeeds
 }
 
+test "the stable maximum of tied items is the last" {
+  opponent = Opponent.replaying([4, 4, 4])
+  found = counterexample_of(() => opponent.check_rank(opponent.items()[0], 2, stable: true))
+  expect "{found}" == "item 0 is chosen in place of item 2, on the input [0, 0, 0]"
+}
+
+test "any of the known equals will do at a rank, unless it has to be stable" {
+  var opponent = Opponent.replaying([4, 4, 4])
+  [a, b, c] = opponent.items() else panic("there are three items")
+  _ = opponent.compare(a, b)
+  _ = opponent.compare(b, c)
+  for item in [a, b, c] { expect opponent.check_rank(item, 2) succeeds }
+
+  expect opponent.check_rank(c, 2, stable: true) succeeds
+  for item in [a, b] {
+    expect opponent.check_rank(item, 2, stable: true) fails Counterexample { .. }
+  }
+
+  expect opponent.check_median(b, stable: true) succeeds
+  for item in [a, c] {
+    expect opponent.check_median(item, stable: true) fails Counterexample { .. }
+  }
+}
+
 test "quickselect is never accused" (seed: Int, rank: u8) {
   for strategy in Strategy.all {
     for tie_size in [1, 3, 40] {
