@@ -9,7 +9,7 @@ part src/search, src/search_claims
 
 import random
 import ./src/bad_pivots { BadPivots }
-import ./src/comparisons as recorded { reproduces }
+import ./src/comparisons as recorded
 import ./src/counterexample
 import ./src/key_order { KeyOrder }
 import ./src/least_informative { LeastInformative }
@@ -358,9 +358,7 @@ pub fn Opponent.check_median(self, item: Item, stable: Bool = false) fails Count
 }
 
 // Whether the routine could have been running on this input, for all that it was told.
-pub spec fn Opponent.fits(self, input: [Int]) -> Bool {
-  input.size == @size and reproduces(input, @comparisons)
-}
+pub spec fn Opponent.fits(self, input: [Int]) -> Bool { recorded.fits(input, @size, @comparisons) }
 
 // Whether a check may give this input as a counterexample. It only has ties that the opponent
 // didn't have if stability was asked for.

@@ -2,35 +2,27 @@
 
 part fitting_proofs
 
-import ./comparisons { Comparison, Position, max_items, reproduces }
+import ./comparisons {
+  Comparison, Position, are_among, fits, is_bounded, is_example, is_made_from, max_items,
+  reproduces,
+}
 import ./graph { Graph, states }
-import ./ranks { adds_no_ties, has_no_gaps, has_no_ties, ranks }
+import ./ranks { has_no_ties, ranks }
 
 // Returns an input that fits all of the comparisons, if there is one. `example` fits all but the
 // last. The result only adds the ties that the comparisons force, and without `allows_ties`, an
 // input that needs one doesn't count.
 pub fn fit_last(comparisons: [Comparison], example: [Int], allows_ties: Bool) -> List<Int>? {
-  proved require not comparisons.is_empty(), example.size <= max_items
-  proved require every each in comparisons {
-    each.left < example.size and each.right < example.size
-  }
-
-  proved require reproduces(example, comparisons[..comparisons.size - 1])
-  proved require every value in example { 0 <= value < example.size }
+  proved require not comparisons.is_empty(), are_among(comparisons, example.size)
+  proved require is_example(example, comparisons[..comparisons.size - 1])
 
   claim never panics
   claim terminates
   claim if result is some(input) {
-    input.size == example.size
-      and reproduces(input, comparisons)
-      and has_no_gaps(input)
-      and (every value in input { 0 <= value < input.size })
-      and (allows_ties or adds_no_ties(input, example))
+    is_made_from(input, example, comparisons, may_add_ties: allows_ties)
   } else {
     every input: List<Int> {
-      if input.size == example.size and reproduces(input, comparisons) {
-        not allows_ties and not has_no_ties(input)
-      }
+      if fits(input, example.size, comparisons) { not allows_ties and not has_no_ties(input) }
     }
   }
 
@@ -58,7 +50,7 @@ fn higher(comparison: Comparison) -> Position {
 
 // Ties the equals above all of the example, and moves the rest of `no_lower` above those.
 fn raise(example: [Int], no_lower: Map<Position, Bool>, equals: Map<Position, Bool>) -> List<Int> {
-  proved require example.size <= max_items, every value in example { 0 <= value < example.size }
+  proved require is_bounded(example)
 
   claim never panics
   claim is_raised(result, example, no_lower, equals)

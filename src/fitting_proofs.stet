@@ -11,12 +11,10 @@ proof fn raising_fits(
   equals: Map<Position, Bool>,
   raised: [Int],
 ) {
-  require not comparisons.is_empty(), raised.size == example.size <= max_items
-  require every each in comparisons { each.left < example.size and each.right < example.size }
-  require reproduces(example, comparisons[..comparisons.size - 1])
-  require every value in example { 0 <= value < example.size }
-  require up.direction is :up, has_links(up, comparisons)
-  require down.direction is :down, has_links(down, comparisons)
+  require not comparisons.is_empty(), are_among(comparisons, example.size)
+  require is_example(example, comparisons[..comparisons.size - 1])
+  require up.direction is :up, up.has_links_of(comparisons)
+  require down.direction is :down, down.has_links_of(comparisons)
   require every from, _ in no_lower { up.is_followed(from, no_lower, _ => true) }
   require every from, _ in equals { down.is_followed(from, equals, item => no_lower.has(item)) }
   require equals.has(higher(comparisons[comparisons.size - 1]))
@@ -33,17 +31,6 @@ proof fn raising_fits(
         and (not states(each, each.right, each.left, is_strict)
           or (up.has_link(each.right, each.left, is_strict)
             and down.has_link(each.right, each.left, is_strict)))
-    }
-  }
-}
-
-spec fn has_links(graph: Graph, comparisons: [Comparison]) -> Bool {
-  every low: Position {
-    every high: Position {
-      every is_strict: Bool {
-        graph.has_link(low, high, is_strict)
-          == any each in comparisons { states(each, low, high, is_strict) }
-      }
     }
   }
 }

@@ -1,6 +1,6 @@
 // Follows chains of recorded comparisons, to find what they force and what they leave open.
 
-import ./comparisons { Comparison, Position, Relation, max_items, reproduces }
+import ./comparisons { Comparison, Position, Relation, are_among, fits, is_bounded }
 import ./ranks { adds_no_ties }
 
 pub table Direction | sign: Int {
@@ -45,23 +45,21 @@ pub spec fn states(comparison: Comparison, low: Position, high: Position, is_str
   }
 }
 
+// Whether the graph has just the links that these comparisons state.
+pub spec fn Graph.has_links_of(self, comparisons: [Comparison]) -> Bool {
+  every low: Position, high: Position, is_strict: Bool {
+    @has_link(low, high, is_strict)
+      == any each in comparisons { states(each, low, high, is_strict) }
+  }
+}
+
 pub fn Graph.new(size: Size, comparisons: [Comparison], direction: Direction) -> Graph {
-  proved require every each in comparisons { each.left < size and each.right < size }
+  proved require are_among(comparisons, size)
 
   claim never panics
   claim result.direction == direction and result.links.size == size
-  claim every low: Position {
-    every high: Position {
-      every is_strict: Bool {
-        result.has_link(low, high, is_strict)
-          == any each in comparisons { states(each, low, high, is_strict) }
-      }
-    }
-  }
-
-  claim every input: List<Int> {
-    result.allows(input) == (input.size == size and reproduces(input, comparisons))
-  }
+  claim result.has_links_of(comparisons)
+  claim every input: List<Int> { result.allows(input) == fits(input, size, comparisons) }
 
   var graph = Graph { direction, links: List.filled(size, List<Link>()) }
   for each in comparisons {
@@ -202,8 +200,7 @@ pub spec fn Graph.is_followed(
 // direction. With `adds_ties`, it also draws level with every item that it can.
 pub fn Graph.push(self, input: [Int], item: Position, adds_ties: Bool) -> List<Int> {
   require item < input.size
-  proved require input.size <= max_items
-  proved require @allows(input), every value in input { 0 <= value < input.size }
+  proved require @allows(input), is_bounded(input)
 
   claim never panics
   claim @allows(result)

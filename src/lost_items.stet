@@ -5,28 +5,23 @@
 
 part lost_items_proofs
 
-import ./comparisons { Comparison, Position, max_items, reproduces }
+import ./comparisons { Comparison, Position, fits, is_bounded, is_example, is_made_from, max_items }
 import ./graph { Graph }
-import ./ranks { adds_no_ties, has_no_gaps, ranks }
+import ./ranks { adds_no_ties, ranks }
 import ./sorting { has_each_once, looks_sorted, mirrors, refute_order, sorts }
 
 // Returns an input that fits the comparisons, and on which this order doesn't look sorted if there
-// is one. `example` is any input that fits them.
+// is one. That's `example` itself, if it will do.
 pub fn show_loss(comparisons: [Comparison], example: [Int], order: [Position]) -> List<Int> {
   proved require every item in order { item < example.size }
-  proved require example.size <= max_items
-  proved require reproduces(example, comparisons), has_no_gaps(example)
-  proved require every value in example { 0 <= value < example.size }
+  proved require is_example(example, comparisons)
 
   claim never panics
   claim terminates
-  claim result.size == example.size and reproduces(result, comparisons)
-  claim has_no_gaps(result) and adds_no_ties(result, example)
+  claim is_made_from(result, example, comparisons, may_add_ties: false)
   claim if looks_sorted(order, result) {
     every input: List<Int> {
-      if input.size == example.size and reproduces(input, comparisons) {
-        looks_sorted(order, input)
-      }
+      if fits(input, example.size, comparisons) { looks_sorted(order, input) }
     }
   }
 
@@ -38,13 +33,11 @@ pub fn show_loss(comparisons: [Comparison], example: [Int], order: [Position]) -
   // the same integers as this one, which has each item once.
   mended = sorted_order(untied)
   prove every input: List<Int> {
-    if input.size == example.size and reproduces(input, comparisons) {
+    if fits(input, example.size, comparisons) {
       looks_sorted(order, input) == sorts(mended, input, false)
     }
   } by {
-    if input.size == example.size and reproduces(input, comparisons) {
-      stands_in(order, mended, untied, input)
-    }
+    if fits(input, example.size, comparisons) { stands_in(order, mended, untied, input) }
   }
 
   found = refute_order(comparisons, untied, mended, stable: false) else return untied
@@ -78,20 +71,15 @@ fn sorted_order(input: [Int]) -> List<Position> {
 // Returns an input that fits the comparisons. Either the order doesn't look sorted on it, or its
 // items only tie if they're known to be equal.
 fn untie(comparisons: [Comparison], example: [Int], order: [Position]) -> List<Int> {
-  proved require order.size == example.size <= max_items, reproduces(example, comparisons)
+  proved require order.size == example.size, is_example(example, comparisons)
   proved require every item in order { item < example.size }
-  proved require every value in example { 0 <= value < example.size }
 
   claim never panics
   claim terminates
-  claim result.size == example.size and reproduces(result, comparisons)
-  claim has_no_gaps(result) and adds_no_ties(result, example)
-  claim every value in result { 0 <= value < example.size }
+  claim is_made_from(result, example, comparisons, may_add_ties: false)
   claim if looks_sorted(order, result) {
     every input: List<Int> {
-      if input.size == example.size and reproduces(input, comparisons) {
-        adds_no_ties(result, input)
-      }
+      if fits(input, example.size, comparisons) { adds_no_ties(result, input) }
     }
   }
 
@@ -109,9 +97,8 @@ fn untie(comparisons: [Comparison], example: [Int], order: [Position]) -> List<I
 fn number_along(up: Graph, down: Graph, example: [Int], order: [Position]) -> List<Int> {
   proved require up.direction is :up, down.direction is :down, mirrors(up, down)
   proved require up.allows(example), down.allows(example)
-  proved require order.size == example.size <= max_items
+  proved require order.size == example.size, is_bounded(example)
   proved require every item in order { item < example.size }
-  proved require every value in example { 0 <= value < example.size }
 
   claim never panics
   claim terminates

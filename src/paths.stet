@@ -5,9 +5,11 @@
 // Forks hold no integers, since they can be left waiting by any number of runs. Each run's integers
 // are made from those of the run before.
 
-import ./comparisons { Comparison, Position, Relation, holds, max_items, reproduces }
+import ./comparisons {
+  Comparison, Position, Relation, are_among, gives, is_example, max_items, reproduces,
+}
 import ./fitting { fit_last }
-import ./ranks { has_no_gaps, has_no_ties }
+import ./ranks { has_no_ties }
 import ./sorting { sorts }
 import ./untying { untie_along }
 
@@ -34,8 +36,7 @@ pub type Paths {
   // The deepest is last. Each comparison of the plan has two at most.
   forks: List<Fork> = [],
 }
-  claim @input.size <= max_items and has_no_gaps(@input)
-  claim is_example(@input, @input.size, @allows_ties, @plan)
+  claim is_example(@input, @plan) and is_allowed(@input, @input.size, @allows_ties)
   claim @order.size == @input.size and sorts(@order, @input, false)
   claim every fork in @forks { fork.is_on(@plan, @input.size) }
   claim is_deepest_last(@forks)
@@ -121,28 +122,12 @@ pub spec fn is_allowed(input: [Int], size: Int, allows_ties: Bool) -> Bool {
   input.size == size and (allows_ties or has_no_ties(input))
 }
 
-spec fn is_example(input: [Int], size: Int, allows_ties: Bool, comparisons: [Comparison]) -> Bool {
-  is_allowed(input, size, allows_ties)
-    and reproduces(input, comparisons)
-    and every value in input { 0 <= value < size }
-}
-
 spec fn Fork.is_on(self, plan: [Comparison], size: Int) -> Bool {
   @depth < plan.size and @answer.left < size and @answer.right < size
 }
 
 spec fn Fork.is_taken(self, plan: [Comparison], input: [Int]) -> Bool {
   @depth < plan.size and reproduces(input, plan[..@depth]) and gives(input, @answer)
-}
-
-spec fn gives(input: [Int], each: Comparison) -> Bool {
-  each.left < input.size
-    and each.right < input.size
-    and holds(input[each.left], each.relation, input[each.right])
-}
-
-spec fn are_among(comparisons: [Comparison], size: Int) -> Bool {
-  every each in comparisons { each.left < size and each.right < size }
 }
 
 spec fn is_deepest_last(forks: [Fork]) -> Bool {

@@ -3,10 +3,10 @@
 // Only two inputs need trying: the one where the item is as high as the comparisons allow, and the
 // one where it's as low.
 
-import ./comparisons { Comparison, Position, max_items, reproduces }
+import ./comparisons { Comparison, Position, fits, is_example, is_made_from, max_items }
 import ./counterexample { Mistake }
 import ./graph { Direction, Graph }
-import ./ranks { adds_no_ties, compare_alike, has_no_gaps, ranks }
+import ./ranks { compare_alike, ranks }
 
 // Whether sorting the input could put this item at this rank. A stable sort has no choice about it.
 pub spec fn has_rank(input: [Int], item: Position, rank: Int, stable: Bool) -> Bool {
@@ -56,7 +56,7 @@ pub proof fn renumbering_keeps_rank(a: [Int], b: [Int], item: Position, rank: In
 }
 
 // Returns an input that fits the comparisons and gives the item some other rank, if there is one.
-// `example` is any input that fits them, and is the one that's returned if it will do.
+// That's `example` itself, if it will do.
 pub fn refute_rank(
   comparisons: [Comparison],
   example: [Int],
@@ -65,20 +65,14 @@ pub fn refute_rank(
   stable: Bool,
 ) -> List<Int>? {
   require item < example.size, rank < example.size
-  proved require example.size <= max_items, reproduces(example, comparisons), has_no_gaps(example)
-  proved require every value in example { 0 <= value < example.size }
+  proved require is_example(example, comparisons)
 
   claim if result is some(input) {
-    input.size == example.size
-      and reproduces(input, comparisons)
+    is_made_from(input, example, comparisons, may_add_ties: stable)
       and not has_rank(input, item, rank, stable)
-      and has_no_gaps(input)
-      and (stable or adds_no_ties(input, example))
   } else {
     every input: List<Int> {
-      if input.size == example.size and reproduces(input, comparisons) {
-        has_rank(input, item, rank, stable)
-      }
+      if fits(input, example.size, comparisons) { has_rank(input, item, rank, stable) }
     }
   }
 
@@ -91,7 +85,7 @@ pub fn refute_rank(
 
   highest = Graph.new(example.size, comparisons, :up).push(example, item, adds_ties: stable)
   prove every input: List<Int> {
-    if input.size == example.size and reproduces(input, comparisons) {
+    if fits(input, example.size, comparisons) {
       count_before(input, item, stable) <= count_before(highest, item, stable)
     }
   }
@@ -103,7 +97,7 @@ pub fn refute_rank(
 
   lowest = Graph.new(example.size, comparisons, :down).push(example, item, adds_ties: stable)
   prove every input: List<Int> {
-    if input.size == example.size and reproduces(input, comparisons) {
+    if fits(input, example.size, comparisons) {
       count_after(input, item, stable) <= count_after(lowest, item, stable)
     }
   }

@@ -6,10 +6,10 @@
 
 part sorting_proofs
 
-import ./comparisons { Comparison, Position, max_items, reproduces }
+import ./comparisons { Comparison, Position, fits, is_bounded, is_example, is_made_from, max_items }
 import ./counterexample { Counterexample, Mistake }
 import ./graph { Graph }
-import ./ranks { adds_no_ties, has_no_gaps, ranks }
+import ./ranks { ranks }
 
 // Whether these positions list all of the input in ascending order. If it's stable, tied items also
 // have to be in their input order.
@@ -82,7 +82,7 @@ pub spec fn is_repeated(order: [Position], item: Position) -> Bool {
 }
 
 // Returns an input that fits the comparisons and that this order doesn't sort, if there is one.
-// `example` is any input that fits them, and is the one that's returned if it will do.
+// That's `example` itself, if it will do.
 pub fn refute_order(
   comparisons: [Comparison],
   example: [Int],
@@ -90,23 +90,16 @@ pub fn refute_order(
   stable: Bool,
 ) -> Counterexample? {
   proved require every item in order { item < example.size }
-  proved require example.size <= max_items
-  proved require reproduces(example, comparisons), has_no_gaps(example)
-  proved require every value in example { 0 <= value < example.size }
+  proved require is_example(example, comparisons)
 
   claim never panics
   claim if result is some(found) {
-    found.input.size == example.size
-      and reproduces(found.input, comparisons)
+    is_made_from(found.input, example, comparisons, may_add_ties: stable)
       and not sorts(order, found.input, stable)
       and order_makes(found.mistake, order, found.input, stable)
-      and has_no_gaps(found.input)
-      and (stable or adds_no_ties(found.input, example))
   } else {
     every input: List<Int> {
-      if input.size == example.size and reproduces(input, comparisons) {
-        sorts(order, input, stable)
-      }
+      if fits(input, example.size, comparisons) { sorts(order, input, stable) }
     }
   }
 
@@ -184,7 +177,8 @@ fn find_doubtful(
   stable: Bool,
   example: ProofOnly<List<Int>>,
 ) -> Size? {
-  proved require up.direction is :up, up.allows(example), is_example(down, example)
+  proved require up.direction is :up, down.direction is :down
+  proved require up.allows(example), down.allows(example), is_bounded(example)
   proved require are_places(places, order), places.size == example.size
   proved require mirrors(up, down)
 

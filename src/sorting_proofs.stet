@@ -31,13 +31,6 @@ spec fn is_before(places: [Size], item: Position, end: Int) -> Bool {
   item < places.size and places[item] < end
 }
 
-spec fn is_example(down: Graph, example: [Int]) -> Bool {
-  down.direction is :down
-    and down.allows(example)
-    and example.size <= max_items
-    and every value in example { 0 <= value < example.size }
-}
-
 proof fn passes_on(down: Graph, input: List<Int>, first: Position, second: Position, stable: Bool) {
   require down.allows(input), not may_precede(input, first, second, stable)
   require input.size <= max_items, every value in input { value.abs() <= 1 << 40 }
@@ -54,7 +47,8 @@ proof fn passes_closed_set(
   low: Position,
   stable: Bool,
 ) {
-  require is_example(down, example), is_closed(down, is_low)
+  require down.direction is :down, down.allows(example), is_bounded(example)
+  require is_closed(down, is_low)
   require high < example.size, low < example.size, is_low(low), not is_low(high)
 
   claim can_pass(down, high, low, stable)
@@ -96,7 +90,8 @@ proof fn unlinked_runs_can_pass(
   end: Int,
   stable: Bool,
 ) {
-  require is_example(down, example), are_places(places, order), places.size == example.size
+  require down.direction is :down, down.allows(example), is_bounded(example)
+  require are_places(places, order), places.size == example.size
   require 0 <= previous < start < end <= order.size
   require is_closed(down, item => is_before(places, item, previous))
   require is_closed(down, item => is_before(places, item, start))
