@@ -7,6 +7,7 @@ import ./comparisons {
   reproduces,
 }
 import ./graph { Graph, states }
+import ./graph_pair { GraphPair }
 import ./ranks { has_no_ties, ranks }
 
 // Returns an input that fits all of the comparisons, if there is one. `example` fits all but the
@@ -26,21 +27,22 @@ pub fn fit_last(comparisons: [Comparison], example: [Int], allows_ties: Bool) ->
     }
   }
 
-  size = example.size
   high = higher(comparisons[comparisons.size - 1])
 
-  // Raising the higher item takes along all that's no lower. Whatever is also no higher equals it.
-  up = Graph.new(size, comparisons, :up)
+  // Raising the higher item takes along all that's no lower.
+  up = Graph.new(example.size, comparisons, :up)
   no_lower = up.reach(high, _ => true)
   if no_lower[high] { return none }
-  down = Graph.new(size, comparisons, :down)
-  equals = down.reach(high, item => no_lower.has(item))
+
+  // Most answers that no input gives are ruled out by now, without the cost of a second graph.
+  graphs = GraphPair.from_up(up, comparisons)
+  equals = graphs.equals_among(no_lower, high, :up)
   for item, _ in equals {
     if no_lower[item] or (item != high and not allows_ties) { return none }
   }
 
   raised = raise(example, no_lower, equals)
-  proof raising_fits(comparisons, example, up, down, no_lower, equals, raised)
+  proof raising_fits(comparisons, example, graphs, no_lower, equals, raised)
   ranks(raised)
 }
 

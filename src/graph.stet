@@ -27,6 +27,13 @@ pub spec fn Graph.allows(self, input: [Int]) -> Bool {
   }
 }
 
+// Whether every link leads to one of the graph's items.
+pub spec fn Graph.is_self_contained(self) -> Bool {
+  every from in 0..@links.size {
+    every link in @links[from] { link.to < @links.size }
+  }
+}
+
 // Whether a link says that `high` is at least `low`, or if it's strict, greater.
 pub spec fn Graph.has_link(self, low: Position, high: Position, is_strict: Bool) -> Bool {
   (from, to) = if @direction is :up { (low, high) } else { (high, low) }
@@ -58,7 +65,7 @@ pub fn Graph.new(size: Size, comparisons: [Comparison], direction: Direction) ->
 
   claim never panics
   claim result.direction == direction and result.links.size == size
-  claim result.has_links_of(comparisons)
+  claim result.has_links_of(comparisons) and result.is_self_contained()
   claim every input: List<Int> { result.allows(input) == fits(input, size, comparisons) }
 
   var graph = Graph { direction, links: List.filled(size, List<Link>()) }
@@ -82,6 +89,7 @@ fn Graph.link(edit self, low: Position, high: Position, is_strict: Bool) {
   require low < @links.size, high < @links.size
 
   claim @direction == old @direction and @links.size == old @links.size
+  claim if (old self).is_self_contained() { @is_self_contained() }
   claim every input: List<Int> {
     @allows(input) == ((old self).allows(input) and input[high] - input[low] >= Int(is_strict))
   }
@@ -108,9 +116,7 @@ pub fn Graph.reach(
   may_visit: pure fn(Position) -> Bool,
 ) -> Map<Position, Bool> {
   require start < @links.size
-  proved require every from in 0..@links.size {
-    every link in @links[from] { link.to < @links.size }
-  }
+  proved require @is_self_contained()
 
   claim result.has(start)
   claim every item, _ in result { item < @links.size and (item == start or may_visit(item)) }

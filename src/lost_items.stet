@@ -6,9 +6,9 @@
 part lost_items_proofs
 
 import ./comparisons { Comparison, Position, fits, is_bounded, is_example, is_made_from, max_items }
-import ./graph { Graph }
+import ./graph_pair { GraphPair }
 import ./ranks { adds_no_ties, ranks }
-import ./sorting { has_each_once, looks_sorted, mirrors, refute_order, sorts }
+import ./sorting { has_each_once, looks_sorted, refute_order, sorts }
 
 // Returns an input that fits the comparisons, and on which this order doesn't look sorted if there
 // is one. That's `example` itself, if it will do.
@@ -83,10 +83,7 @@ fn untie(comparisons: [Comparison], example: [Int], order: [Position]) -> List<I
     }
   }
 
-  up = Graph.new(example.size, comparisons, :up)
-  down = Graph.new(example.size, comparisons, :down)
-  prove mirrors(up, down)
-  numbers = number_along(up, down, example, order)
+  numbers = number_along(GraphPair.new(example.size, comparisons), example, order)
   untied = ranks(numbers)
   prove if looks_sorted(order, untied) { rises_through_all(order, numbers) }
 
@@ -94,68 +91,67 @@ fn untie(comparisons: [Comparison], example: [Int], order: [Position]) -> List<I
 }
 
 // Goes along the order, and gives each item and its known equals the next negative number.
-fn number_along(up: Graph, down: Graph, example: [Int], order: [Position]) -> List<Int> {
-  proved require up.direction is :up, down.direction is :down, mirrors(up, down)
-  proved require up.allows(example), down.allows(example)
+fn number_along(graphs: GraphPair, example: [Int], order: [Position]) -> List<Int> {
+  proved require graphs.allows(example)
   proved require order.size == example.size, is_bounded(example)
   proved require every item in order { item < example.size }
 
   claim never panics
   claim terminates
-  claim down.allows(result) and adds_no_ties(result, example)
+  claim graphs.down.allows(result) and adds_no_ties(result, example)
   claim if rises_through_all(order, result) {
     every input: List<Int> {
-      if up.allows(input) and down.allows(input) { adds_no_ties(result, input) }
+      if graphs.allows(input) { adds_no_ties(result, input) }
     }
   }
 
   size = example.size
   var numbers = example.map(value => value + size)
   for at, first in order {
-    invariant down.allows(numbers)
+    invariant graphs.down.allows(numbers)
     invariant every item, number in numbers {
       number == example[item] + size or -size <= number < at - size
     }
 
     invariant every done in 0..at { numbers[order[done]] < 0 }
     invariant every input: List<Int> {
-      if up.allows(input) and down.allows(input) { negative_ties_hold(numbers, input) }
+      if graphs.allows(input) { negative_ties_hold(numbers, input) }
     }
 
     if numbers[first] < 0 { continue }
-    no_higher = down.reach(first, item => numbers[item] >= 0)
-    no_lower = up.reach(first, item => no_higher.has(item))
+    no_higher = graphs.down.reach(first, item => numbers[item] >= 0)
+    equals = graphs.equals_among(no_higher, first, :down)
 
     prove every from, _ in no_higher {
-      every link in down.links[from] {
+      every link in graphs.down.links[from] {
         numbers[link.to] < 0
-          or (no_higher.has(link.to) and (no_lower.has(from) or not no_lower.has(link.to)))
+          or (no_higher.has(link.to) and (equals.has(from) or not equals.has(link.to)))
       }
     }
 
     // Any item that may be lower than this one is listed late or never, and lowering it shows that.
-    if no_higher.any((item, _) => not no_lower.has(item)) {
+    if no_higher.any((item, _) => not equals.has(item)) {
       lowered = List.filled_by(size, item => {
-        is_late = no_higher.has(u32(item)) and not no_lower.has(u32(item))
+        is_late = no_higher.has(u32(item)) and not equals.has(u32(item))
         if is_late { example[item] } else { numbers[item] }
       })
 
-      prove down.allows(lowered)
+      prove graphs.down.allows(lowered)
       prove not rises_through_all(order, lowered)
       return lowered
     }
 
     prove every input: List<Int> {
-      if up.allows(input) and down.allows(input) {
+      if graphs.allows(input) {
         every item, _ in no_higher { input[item] == input[first] }
       }
     }
 
     spec before = numbers
-    equals = no_higher.keys()
-    for done, item in equals {
+    tied = no_higher.keys()
+    for done, item in tied {
       invariant numbers.size == size and every other in 0..size {
-        numbers[other] == if equals[..done].has(u32(other)) { at - size } else { before[other] }
+        numbers[other] == if tied[..done].has(u32(other)) { at - size } else { before[other] }
       }
 
       numbers[item] = at - size

@@ -9,6 +9,7 @@ part sorting_proofs
 import ./comparisons { Comparison, Position, fits, is_bounded, is_example, is_made_from, max_items }
 import ./counterexample { Counterexample, Mistake }
 import ./graph { Graph }
+import ./graph_pair { GraphPair }
 import ./ranks { ranks }
 
 // Whether these positions list all of the input in ascending order. If it's stable, tied items also
@@ -113,17 +114,15 @@ pub fn refute_order(
     return Counterexample { input: example, mistake }
   }
 
-  up = Graph.new(example.size, comparisons, :up)
-  down = Graph.new(example.size, comparisons, :down)
-
-  // An importer's `stet prove` may not find this by itself.
-  proof same_links_mirror(up, down)
-  at = try find_doubtful(up, down, order, places, stable, proof_only(example))
-  pushed = up.push(example, order[at], adds_ties: stable)
+  graphs = GraphPair.new(example.size, comparisons)
+  at = try find_doubtful(graphs, order, places, stable, proof_only(example))
+  pushed = graphs.up.push(example, order[at], adds_ties: stable)
 
   // The item has passed all that it can, and that includes one which follows it.
   prove every later in at + 1..order.size {
-    if can_pass(down, order[at], order[later], stable) { not is_ascending(order, pushed, stable) }
+    if can_pass(graphs.down, order[at], order[later], stable) {
+      not is_ascending(order, pushed, stable)
+    }
   } by {
     prove not may_precede(pushed, order[at], order[later], stable)
   }
@@ -170,27 +169,26 @@ pub spec fn are_places(places: [Size], order: [Position]) -> Bool {
 // Returns the place of an item that could belong after one that follows it, or none if the order is
 // forced.
 fn find_doubtful(
-  up: Graph,
-  down: Graph,
+  graphs: GraphPair,
   order: [Position],
   places: [Size],
   stable: Bool,
   example: ProofOnly<List<Int>>,
 ) -> Size? {
-  proved require up.direction is :up, down.direction is :down
-  proved require up.allows(example), down.allows(example), is_bounded(example)
+  proved require graphs.allows(example), is_bounded(example)
   proved require are_places(places, order), places.size == example.size
-  proved require mirrors(up, down)
 
   claim never panics
   claim terminates
   claim if result is some(at) {
-    is_doubtful(down, order, at, stable)
+    is_doubtful(graphs.down, order, at, stable)
   } else {
     every input: List<Int> {
-      if up.allows(input) and down.allows(input) { is_ascending(order, input, stable) }
+      if graphs.allows(input) { is_ascending(order, input, stable) }
     }
   }
+
+  down = graphs.down
 
   // The latest run is from `previous` to `start`.
   var previous = 0, start = 0
@@ -201,7 +199,7 @@ fn find_doubtful(
     invariant is_closed(down, item => is_before(places, item, previous))
     invariant is_closed(down, item => is_before(places, item, start))
     invariant every input: List<Int> {
-      if up.allows(input) and down.allows(input) {
+      if graphs.allows(input) {
         (every at in 1..start { may_precede(input, order[at - 1], order[at], stable) })
           and are_tied(order, input, previous, start)
       }
@@ -210,14 +208,14 @@ fn find_doubtful(
     // Whatever is known to be no higher than a run's first item has to come next, and equal it.
     first = order[start]
     no_higher = down.reach(first, item => places[item] >= start)
-    no_lower = up.reach(first, item => no_higher.has(item))
+    equals = graphs.equals_among(no_higher, first, :down)
     end = start + no_higher.size
     proof pigeonhole_in_range(no_higher.keys(), item => places[item], start, order.size)
     prove start < end <= order.size
     prove is_closed(down, item => is_before(places, item, start) or no_higher.has(item))
     for at in start + 1..end {
       invariant at <= order.size
-      invariant every done in start..at { no_higher.has(order[done]) and no_lower.has(order[done]) }
+      invariant every done in start..at { no_higher.has(order[done]) and equals.has(order[done]) }
       invariant every done in start + 1..at { not stable or order[done - 1] <= order[done] }
 
       if not no_higher.has(order[at]) {
@@ -238,12 +236,11 @@ fn find_doubtful(
         return at
       }
 
-      if not no_lower.has(order[at]) {
+      if not equals.has(order[at]) {
         proof passes_closed_set(
           down,
           example,
-          item => is_before(places, item, start)
-            or (no_higher.has(item) and not no_lower.has(item)),
+          item => is_before(places, item, start) or (no_higher.has(item) and not equals.has(item)),
           first,
           order[at],
           stable,
@@ -264,7 +261,7 @@ fn find_doubtful(
 
     // Each item of the run is both no higher and no lower than the first, so they all tie.
     prove every input: List<Int> {
-      if up.allows(input) and down.allows(input) { are_tied(order, input, start, end) }
+      if graphs.allows(input) { are_tied(order, input, start, end) }
     }
 
     if start > 0 {

@@ -128,24 +128,6 @@ proof fn unlinked_runs_can_pass(
   prove down.allows(moved)
 }
 
-// Whether each link down is also a link up.
-pub spec fn mirrors(up: Graph, down: Graph) -> Bool {
-  every high: Position {
-    if high < down.links.size {
-      every link in down.links[high] { up.has_link(link.to, high, link.is_strict) }
-    }
-  }
-}
-
-proof fn same_links_mirror(up: Graph, down: Graph) {
-  require down.direction is :down
-  require every low: Position, high: Position, is_strict: Bool {
-    up.has_link(low, high, is_strict) == down.has_link(low, high, is_strict)
-  }
-
-  claim mirrors(up, down)
-}
-
 spec fn has_link_back(
   down: Graph,
   order: [Position],
