@@ -3,7 +3,7 @@
 import ./sort_opponent { Counterexample, Figures, Opponent, Position }
 import ./src/ranks { compare_alike }
 import ./src/selection { choice_makes, has_rank, renumbering_keeps_rank }
-import ./src/sorting { looks_sorted, order_makes, sorts }
+import ./src/sortedness { looks_sorted, order_makes, sorts }
 
 // `check_sorted` can't require its items to be in range without a warning for its callers, so
 // its claim allows a panic as it reads them. This rules that out for any list of its own items.

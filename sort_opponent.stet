@@ -18,7 +18,8 @@ import ./src/outcome as reported
 import ./src/paths { Operator, Paths, is_allowed }
 import ./src/ranks { adds_no_ties, compare_alike, has_no_gaps, has_no_ties, ranks }
 import ./src/selection { choice_makes, has_rank, is_minimum, item_at_rank, refute_rank }
-import ./src/sorting { hides_loss, looks_sorted, order_makes, refute_order, sorts }
+import ./src/sortedness { hides_loss, looks_sorted, order_makes, sorts }
+import ./src/sorting { refute_order }
 import ./src/spread as ranged { has_room, is_spread, spread }
 
 pub type Position = recorded.Position

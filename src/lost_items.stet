@@ -8,7 +8,8 @@ part lost_items_proofs
 import ./comparisons { Comparison, Position, fits, is_bounded, is_example, is_made_from, max_items }
 import ./graph_pair { GraphPair }
 import ./ranks { adds_no_ties, ranks }
-import ./sorting { has_each_once, looks_sorted, refute_order, sorts }
+import ./sortedness { has_each_once, looks_sorted, sorts }
+import ./sorting { refute_order }
 
 // Returns an input that fits the comparisons, and on which this order doesn't look sorted if there
 // is one. That's `example` itself, if it will do.

@@ -10,7 +10,7 @@ import ./comparisons {
 }
 import ./fitting { fit_last }
 import ./ranks { has_no_ties }
-import ./sorting { sorts }
+import ./sortedness { sorts }
 import ./untying { untie_along }
 
 // A kind of comparison, and what its answers reveal.

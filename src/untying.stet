@@ -2,7 +2,8 @@
 
 import ./comparisons { Comparison, Position, reproduces }
 import ./ranks { adds_no_ties, has_no_gaps }
-import ./sorting { are_places, has_each_once, sorts }
+import ./sorting { are_places }
+import ./sortedness { has_each_once, sorts }
 
 // Returns an input that fits the comparisons, and rises along `order` wherever they let it.
 // `example` is any input that fits them, and that the order sorts.
