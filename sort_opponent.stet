@@ -13,7 +13,7 @@ import ./src/comparisons as recorded
 import ./src/counterexample
 import ./src/key_order { KeyOrder }
 import ./src/least_informative { LeastInformative }
-import ./src/lost_items { show_loss }
+import ./src/lost_items { find_loss, show_loss }
 import ./src/outcome as reported
 import ./src/paths { Operator, Paths, is_allowed }
 import ./src/ranks { adds_no_ties, compare_alike, has_no_gaps, has_no_ties, ranks }
@@ -268,12 +268,13 @@ pub fn Opponent.check_sorted(self, sorted: [Item], stable: Bool = false) fails C
 
   example = @input()
   order = @positions(sorted)
-  var found = refute_order(@comparisons, example, order, stable) else return
-  if found.mistake is :repeated(_) | :missing(_) {
-    found.input = show_loss(@comparisons, example, order)
+
+  // A lost item is a mistake on every input, so all that's left is to choose one that shows it.
+  if find_loss(order, @size) is some(mistake) {
+    fail Counterexample { input: show_loss(@comparisons, example, order), mistake }
   }
 
-  fail found
+  if refute_order(@comparisons, example, order, stable) is some(found) { fail found }
 }
 
 // Fails unless the comparisons force sorting to put this item at this rank, counting from 0. An

@@ -1,4 +1,4 @@
-// Finds integers that show the loss of an item.
+// Finds an item that an order repeats or leaves out, and integers that show the loss.
 //
 // A list that repeats one item and loses another is wrong on every input. But where the two tie,
 // the integers still come out sorted, and the routine's author sees nothing wrong.
@@ -6,10 +6,39 @@
 part lost_items_proofs
 
 import ./comparisons { Comparison, Position, fits, is_bounded, is_example, is_made_from, max_items }
+import ./counterexample { Mistake }
 import ./graph_pair { GraphPair }
 import ./ranks { adds_no_ties, ranks }
-import ./sortedness { has_each_once, looks_sorted, sorts }
+import ./sortedness { has_each_once, is_repeated, looks_sorted, sorts }
 import ./sorting { refute_order }
+
+// Returns the first item that the order repeats, or else the first that it leaves out, if any.
+pub fn find_loss(order: [Position], size: Size) -> Mistake? {
+  proved require size <= max_items, every item in order { item < size }
+
+  claim never panics
+  claim (result is none) == has_each_once(order, size)
+  claim if result is some(mistake) {
+    (mistake is :repeated(item) and is_repeated(order, item))
+      or (mistake is :missing(item) and item < size and not order.has(item))
+  } else {
+    order.size == size
+  }
+
+  var is_listed = List.filled(size, false)
+  for at, item in order {
+    invariant every each in 0..size { is_listed[each] == order[..at].has(u32(each)) }
+
+    if is_listed[item] { return :repeated(item) }
+    is_listed[item] = true
+  }
+
+  if is_listed.find(false) is some(item) { return :missing(u32(item)) }
+
+  proof pigeonhole_in_range(order, item => Int(item), 0, size)
+  proof pigeonhole(range_list(0, size), item => u32(item), order)
+  none
+}
 
 // Returns an input that fits the comparisons, and on which this order doesn't look sorted if there
 // is one. That's `example` itself, if it will do.
@@ -26,12 +55,14 @@ pub fn show_loss(comparisons: [Comparison], example: [Int], order: [Position]) -
     }
   }
 
+  claim looks_sorted(order, example) or result == example
+
   if not gives_sorted(order, example) { return example }
   untied = untie(comparisons, example, order)
   if not gives_sorted(order, untied) { return untied }
 
   // Each repeat stands in for an item that's known to equal it. So on any input, the order gives
-  // the same integers as this one, which has each item once.
+  // the same integers as this one, which has each item once and so can be refuted like any other.
   mended = sorted_order(untied)
   prove every input: List<Int> {
     if fits(input, example.size, comparisons) {

@@ -10,18 +10,19 @@ import ./comparisons { Comparison, Position, fits, is_bounded, is_example, is_ma
 import ./counterexample { Counterexample, Mistake }
 import ./graph { Graph }
 import ./graph_pair { GraphPair }
+import ./places { are_places, places_in }
 import ./ranks { ranks }
-import ./sortedness { has_each_once, is_ascending, is_repeated, may_precede, order_makes, sorts }
+import ./sortedness { has_each_once, is_ascending, may_precede, order_makes, sorts }
 
 // Returns an input that fits the comparisons and that this order doesn't sort, if there is one.
-// That's `example` itself, if it will do.
+// That's `example` itself, if it will do. The order has to list each item once.
 pub fn refute_order(
   comparisons: [Comparison],
   example: [Int],
   order: [Position],
   stable: Bool,
 ) -> Counterexample? {
-  proved require every item in order { item < example.size }
+  proved require order.size == example.size, has_each_once(order, example.size)
   proved require is_example(example, comparisons)
 
   claim never panics
@@ -37,16 +38,12 @@ pub fn refute_order(
 
   claim if not sorts(order, example, stable) { result is some(found) and found.input == example }
 
-  places = find_places(order, example.size) catch mistake {
-    return Counterexample { input: example, mistake }
-  }
-
   if find_mistake(order, example, stable) is some(mistake) {
     return Counterexample { input: example, mistake }
   }
 
   graphs = GraphPair.new(example.size, comparisons)
-  at = try find_doubtful(graphs, order, places, stable, proof_only(example))
+  at = try find_doubtful(graphs, order, places_in(order), stable, proof_only(example))
   pushed = graphs.up.push(example, order[at], adds_ties: stable)
 
   // The item has passed all that it can, and that includes one which follows it.
@@ -61,40 +58,6 @@ pub fn refute_order(
   input = ranks(pushed)
   mistake = find_mistake(order, input, stable) else panic("the item has passed one that follows it")
   Counterexample { input, mistake }
-}
-
-// Returns where each item is in the order, and fails unless each is there exactly once.
-fn find_places(order: [Position], size: Size) -> List<Size> fails Mistake {
-  proved require size <= max_items, every item in order { item < size }
-
-  claim never panics
-  claim succeeds == has_each_once(order, size)
-  claim if succeeds { are_places(result, order) and result.size == size }
-  claim if fails mistake {
-    (mistake is :repeated(item) and is_repeated(order, item))
-      or (mistake is :missing(item) and item < size and not order.has(item))
-  }
-
-  var places = List<Size?>.filled(size, none)
-  for at, item in order {
-    invariant every each, place in places {
-      if place is some(known) { known < at and order[known] == each }
-    }
-
-    if places[item] is not none { fail :repeated(item) }
-    places[item] = at
-  }
-
-  known = List.filled_by(size, item => places[item] else fail Mistake.missing(u32(item)))
-  proof pigeonhole_in_range(order, item => Int(item), 0, size)
-  proof pigeonhole_in_range(known, place => place, 0, order.size)
-  known
-}
-
-pub spec fn are_places(places: [Size], order: [Position]) -> Bool {
-  places.size == order.size
-    and (every item, place in places { place < order.size and order[place] == item })
-    and every at, item in order { item < places.size and places[item] == at }
 }
 
 // Returns the place of an item that could belong after one that follows it, or none if the order is

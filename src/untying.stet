@@ -1,8 +1,8 @@
 // Breaks the ties that an input has left over from answers that were taken back.
 
 import ./comparisons { Comparison, Position, reproduces }
+import ./places { places_in }
 import ./ranks { adds_no_ties, has_no_gaps }
-import ./sorting { are_places }
 import ./sortedness { has_each_once, sorts }
 
 // Returns an input that fits the comparisons, and rises along `order` wherever they let it.
@@ -31,18 +31,6 @@ pub fn untie_along(
   prove every place, item in order { untied[item] == values[place] }
 
   untied
-}
-
-fn places_in(order: [Position]) -> List<Size> {
-  proved require has_each_once(order, order.size)
-
-  claim never panics
-  claim are_places(result, order)
-
-  var places = List<Size>.filled(order.size, 0)
-  for place, item in order { places[item] = place }
-
-  places
 }
 
 // A comparison that goes against the order ties its two items, and all that are between them. For
