@@ -99,67 +99,13 @@ fn find_doubtful(
       }
     }
 
-    // Whatever is known to be no higher than a run's first item has to come next, and equal it.
-    first = order[start]
-    no_higher = down.reach(first, item => places[item] >= start)
-    equals = graphs.equals_among(no_higher, first, :down)
-    end = start + no_higher.size
-    proof pigeonhole_in_range(no_higher.keys(), item => places[item], start, order.size)
-    prove start < end <= order.size
-    prove is_closed(down, item => is_before(places, item, start) or no_higher.has(item))
-    for at in start + 1..end {
-      invariant at <= order.size
-      invariant every done in start..at { no_higher.has(order[done]) and equals.has(order[done]) }
-      invariant every done in start + 1..at { not stable or order[done - 1] <= order[done] }
-
-      if not no_higher.has(order[at]) {
-        proof one_is_later(no_higher, places, order, start, at)
-        prove every later in at + 1..order.size {
-          if no_higher.has(order[later]) { can_pass(down, order[at], order[later], stable) }
-        } by {
-          passes_closed_set(
-            down,
-            example,
-            item => is_before(places, item, start) or no_higher.has(item),
-            order[at],
-            order[later],
-            stable,
-          )
-        }
-
-        return at
-      }
-
-      if not equals.has(order[at]) {
-        proof passes_closed_set(
-          down,
-          example,
-          item => is_before(places, item, start) or (no_higher.has(item) and not equals.has(item)),
-          first,
-          order[at],
-          stable,
-        )
-        return start
-      }
-
-      if stable and order[at - 1] > order[at] {
-        proof passes_on(down, example, order[at - 1], order[at], stable)
-        return at - 1
-      }
-    }
-
-    // The run has as many items as `no_higher`, so it has them all.
-    proof pigeonhole(order[start..end], item => item, no_higher.keys())
-    prove every item, _ in no_higher { is_before(places, item, end) }
-    prove is_closed(down, item => is_before(places, item, end))
-
-    // Each item of the run is both no higher and no lower than the first, so they all tie.
-    prove every input: List<Int> {
-      if graphs.allows(input) { are_tied(order, input, start, end) }
+    end = match scan_run(graphs, order, places, start, stable, example) {
+      :ends_at(place) => place
+      :doubtful(place) => return place
     }
 
     if start > 0 {
-      must_rise = stable and order[start - 1] > first
+      must_rise = stable and order[start - 1] > order[start]
       if not are_linked(down, order, places, previous, start, end, must_rise) {
         proof unlinked_runs_can_pass(down, example, order, places, previous, start, end, stable)
         return start - 1
@@ -171,6 +117,83 @@ fn find_doubtful(
   }
 
   none
+}
+
+// Where a run of known equals ends, or the place of an item that could belong later.
+type Scan = ends_at(Size) | doubtful(Size)
+
+// Goes along the run that begins at `start`. Whatever else is known to be no higher than its first
+// item has to come next, and equal it.
+fn scan_run(
+  graphs: GraphPair,
+  order: [Position],
+  places: [Size],
+  start: Size,
+  stable: Bool,
+  example: ProofOnly<List<Int>>,
+) -> Scan {
+  proved require graphs.allows(example), is_bounded(example)
+  proved require are_places(places, order), start < places.size == example.size
+  proved require is_closed(graphs.down, item => is_before(places, item, start))
+
+  claim never panics
+  claim terminates
+  claim match result {
+    :doubtful(at) => is_doubtful(graphs.down, order, at, stable)
+    :ends_at(end) => start < end <= order.size
+      and is_closed(graphs.down, item => is_before(places, item, end))
+      and (every at in start + 1..end { not stable or order[at - 1] <= order[at] })
+      and every input: List<Int> {
+        if graphs.allows(input) { are_tied(order, input, start, end) }
+      }
+  }
+
+  down = graphs.down
+  first = order[start]
+  no_higher = down.reach(first, item => places[item] >= start)
+  equals = graphs.equals_among(no_higher, first, :down)
+  end = start + no_higher.size
+  proof pigeonhole_in_range(no_higher.keys(), item => places[item], start, order.size)
+  prove start < end <= order.size
+  prove is_closed(down, item => is_before(places, item, start) or no_higher.has(item))
+  for at in start + 1..end {
+    invariant at <= order.size
+    invariant every done in start..at { no_higher.has(order[done]) and equals.has(order[done]) }
+    invariant every done in start + 1..at { not stable or order[done - 1] <= order[done] }
+
+    if not no_higher.has(order[at]) {
+      proof outsider_is_doubtful(down, example, order, places, no_higher, start, at, stable)
+      return :doubtful(at)
+    }
+
+    if not equals.has(order[at]) {
+      proof passes_closed_set(
+        down,
+        example,
+        item => is_before(places, item, start) or (no_higher.has(item) and not equals.has(item)),
+        first,
+        order[at],
+        stable,
+      )
+      return :doubtful(start)
+    }
+
+    if stable and order[at - 1] > order[at] {
+      proof passes_on(down, example, order[at - 1], order[at], stable)
+      return :doubtful(at - 1)
+    }
+  }
+
+  // The run has as many items as `no_higher`, so it has them all.
+  proof pigeonhole(order[start..end], item => item, no_higher.keys())
+  prove every item, _ in no_higher { is_before(places, item, end) }
+
+  // Each item of the run is both no higher and no lower than the first, so they all tie.
+  prove every input: List<Int> {
+    if graphs.allows(input) { are_tied(order, input, start, end) }
+  }
+
+  :ends_at(end)
 }
 
 // Whether some item from `start` to `end` was found to be at least one from `previous` to `start`,

@@ -79,6 +79,40 @@ proof fn one_is_later(
   }
 }
 
+// An item that interrupts a closed set can pass the one of its items that it displaces.
+proof fn outsider_is_doubtful(
+  down: Graph,
+  example: [Int],
+  order: [Position],
+  places: [Size],
+  no_higher: Map<Position, Bool>,
+  start: Int,
+  at: Int,
+  stable: Bool,
+) {
+  require down.direction is :down, down.allows(example), is_bounded(example)
+  require are_places(places, order), places.size == example.size
+  require 0 <= start <= at < start + no_higher.size <= order.size, not no_higher.has(order[at])
+  require every item, _ in no_higher { item < places.size and places[item] >= start }
+  require is_closed(down, item => is_before(places, item, start) or no_higher.has(item))
+
+  claim is_doubtful(down, order, at, stable)
+
+  one_is_later(no_higher, places, order, start, at)
+  prove every later in at + 1..order.size {
+    if no_higher.has(order[later]) { can_pass(down, order[at], order[later], stable) }
+  } by {
+    passes_closed_set(
+      down,
+      example,
+      item => is_before(places, item, start) or no_higher.has(item),
+      order[at],
+      order[later],
+      stable,
+    )
+  }
+}
+
 // Two neighboring runs can change places if no link joins them, and can tie if no strict one does.
 proof fn unlinked_runs_can_pass(
   down: Graph,
