@@ -5,7 +5,7 @@
 
 pub module
 
-part src/search, src/search_claims
+part src/search/search, src/search/claims
 
 import random
 import ./src/bad_pivots { BadPivots }
@@ -14,9 +14,9 @@ import ./src/counterexample
 import ./src/key_order { KeyOrder }
 import ./src/least_informative { LeastInformative }
 import ./src/lost_items { find_loss, show_loss }
-import ./src/outcome as reported
-import ./src/paths { Operator, Paths, is_allowed }
 import ./src/ranks { adds_no_ties, compare_alike, has_no_gaps, has_no_ties, ranks }
+import ./src/search/outcome as reported
+import ./src/search/paths { Operator, Paths, is_allowed }
 import ./src/selection { choice_makes, has_rank, is_minimum, item_at_rank, refute_rank }
 import ./src/sortedness { hides_loss, looks_sorted, order_makes, sorts }
 import ./src/sorting { refute_order }

@@ -58,7 +58,7 @@ pub fn show_loss(comparisons: [Comparison], example: [Int], order: [Position]) -
   claim looks_sorted(order, example) or result == example
 
   if not gives_sorted(order, example) { return example }
-  untied = untie(comparisons, example, order)
+  untied = break_unforced_ties(comparisons, example, order)
   if not gives_sorted(order, untied) { return untied }
 
   // Each repeat stands in for an item that's known to equal it. So on any input, the order gives
@@ -102,7 +102,7 @@ fn sorted_order(input: [Int]) -> List<Position> {
 
 // Returns an input that fits the comparisons. Either the order doesn't look sorted on it, or its
 // items only tie if they're known to be equal.
-fn untie(comparisons: [Comparison], example: [Int], order: [Position]) -> List<Int> {
+fn break_unforced_ties(comparisons: [Comparison], example: [Int], order: [Position]) -> List<Int> {
   proved require order.size == example.size, is_example(example, comparisons)
   proved require every item in order { item < example.size }
 

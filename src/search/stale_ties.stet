@@ -1,13 +1,13 @@
 // Breaks the ties that an input has left over from answers that were taken back.
 
-import ./comparisons { Comparison, Position, reproduces }
-import ./places { places_in }
-import ./ranks { adds_no_ties, has_no_gaps }
-import ./sortedness { has_each_once, sorts }
+import ../comparisons { Comparison, Position, reproduces }
+import ../places { places_in }
+import ../ranks { adds_no_ties, has_no_gaps }
+import ../sortedness { has_each_once, sorts }
 
 // Returns an input that fits the comparisons, and rises along `order` wherever they let it.
 // `example` is any input that fits them, and that the order sorts.
-pub fn untie_along(
+internal fn break_stale_ties(
   comparisons: [Comparison],
   order: [Position],
   example: ProofOnly<List<Int>>,

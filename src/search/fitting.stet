@@ -1,19 +1,19 @@
-// Finds integers that give one more answer, or finds that there are none.
+// Finds integers for a search's next run, which give one more answer, or finds that there are none.
 
 part fitting_proofs
 
-import ./comparisons {
+import ../comparisons {
   Comparison, Position, are_among, fits, is_bounded, is_example, is_made_from, max_items,
   reproduces,
 }
-import ./graph { Graph, states }
-import ./graph_pair { GraphPair }
-import ./ranks { has_no_ties, ranks }
+import ../graph { Graph, states }
+import ../graph_pair { GraphPair }
+import ../ranks { has_no_ties, ranks }
 
 // Returns an input that fits all of the comparisons, if there is one. `example` fits all but the
 // last. The result only adds the ties that the comparisons force, and without `allows_ties`, an
 // input that needs one doesn't count.
-pub fn fit_last(comparisons: [Comparison], example: [Int], allows_ties: Bool) -> List<Int>? {
+internal fn fit_last(comparisons: [Comparison], example: [Int], allows_ties: Bool) -> List<Int>? {
   proved require not comparisons.is_empty(), are_among(comparisons, example.size)
   proved require is_example(example, comparisons[..comparisons.size - 1])
 

@@ -5,13 +5,13 @@
 // Forks hold no integers, since they can be left waiting by any number of runs. Each run's integers
 // are made from those of the run before.
 
-import ./comparisons {
+import ../comparisons {
   Comparison, Position, Relation, are_among, gives, is_example, max_items, reproduces,
 }
+import ../ranks { has_no_ties }
+import ../sortedness { sorts }
 import ./fitting { fit_last }
-import ./ranks { has_no_ties }
-import ./sortedness { sorts }
-import ./untying { untie_along }
+import ./stale_ties { break_stale_ties }
 
 // A kind of comparison, and what its answers reveal.
 pub table Operator | answers: [Relation] {
@@ -99,7 +99,7 @@ pub fn Paths.advance(edit self, operators: [Operator], comparisons: [Comparison]
     plan.push(fork.answer)
     fitted = fit_last(plan, @input, @allows_ties) else continue
     @order.sort_by_int(item => fitted[item])
-    @input = untie_along(plan, @order, proof_only(fitted))
+    @input = break_stale_ties(plan, @order, proof_only(fitted))
     @operators = copy operators[..plan.size]
     @plan = plan
     return true

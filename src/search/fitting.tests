@@ -1,4 +1,4 @@
-import ./comparisons { Position, Relation }
+import ../comparisons { Position, Relation }
 
 // 0 <= 1 <= 2 < 3. Nothing is known about 4.
 const chain: List<Comparison> = [

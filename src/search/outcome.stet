@@ -1,5 +1,5 @@
-import ./counterexample { Counterexample }
-import ./spread { RangeError, has_room, is_spread, spread }
+import ../counterexample { Counterexample }
+import ../spread { RangeError, has_room, is_spread, spread }
 
 // What a search found at one size. The routine makes the most comparisons on `worst_case`.
 pub data Figures { size: Size, paths: Int, fewest: Size, most: Size, worst_case: List<Int> }
