@@ -1,7 +1,7 @@
 // Claims about calls that a user makes together.
 
 import ./sort_opponent { Counterexample, Figures, Opponent, Position }
-import ./src/ranks { compare_alike }
+import ./src/numbering { compare_alike }
 import ./src/selection { choice_makes, has_rank, renumbering_keeps_rank }
 import ./src/sortedness { looks_sorted, order_makes, sorts }
 
@@ -16,7 +16,7 @@ pub fn check_own_items(opponent: Opponent, positions: [Position], stable: Bool) 
   opponent.check_sorted(positions.map(position => items[position]), stable) catch _ {}
 }
 
-// In any range, a counterexample takes the path that it did, and the routine's answer is just as
+// In any range, a counterexample takes the path that it did, and the routine's output is just as
 // wrong on it, whether that's an order or a chosen item.
 pub fn counterexample_survives(found: Counterexample, least: Int, greatest: Int) -> Counterexample {
   claim if succeeds {
@@ -68,13 +68,13 @@ proof fn renumbering_looks_sorted(a: [Int], b: [Int], order: [Position]) {
   claim looks_sorted(order, b)
 
   values = order.map(item => a[item])
-  permutation_map(values, a, value => renumbered(value, a, b))
-  prove a.map(value => renumbered(value, a, b)) == b
-  prove values.map(value => renumbered(value, a, b)) == order.map(item => b[item])
+  permutation_map(values, a, value => counterpart(value, a, b))
+  prove a.map(value => counterpart(value, a, b)) == b
+  prove values.map(value => counterpart(value, a, b)) == order.map(item => b[item])
 }
 
 // Returns what `b` has where `a` has this value.
-spec fn renumbered(value: Int, a: [Int], b: [Int]) -> Int {
+spec fn counterpart(value: Int, a: [Int], b: [Int]) -> Int {
   if a.find(value) is some(at) and at < b.size { b[at] } else { value }
 }
 

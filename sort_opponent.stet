@@ -14,7 +14,7 @@ import ./src/counterexample
 import ./src/key_order { KeyOrder }
 import ./src/least_informative { LeastInformative }
 import ./src/lost_items { find_loss, show_loss }
-import ./src/ranks { adds_no_ties, compare_alike, has_no_gaps, has_no_ties, ranks }
+import ./src/numbering { adds_no_ties, compare_alike, has_no_gaps, has_no_ties, renumber }
 import ./src/search/outcome as reported
 import ./src/search/paths { Operator, Paths, is_allowed }
 import ./src/selection { choice_makes, has_rank, is_minimum, item_at_rank, refute_rank }
@@ -112,7 +112,7 @@ pub fn Opponent.replaying(input: [Int]) -> Opponent {
 
   Opponent {
     size: input.size,
-    keys: ranks(input).map(rank => Size(rank)),
+    keys: renumber(input).map(key => Size(key)),
     order: :by_number(input.size),
   }
 }
@@ -216,7 +216,7 @@ pub fn Opponent.input(self) -> List<Int> {
   }
 
   values = @order.values()
-  ranks(@keys.map(key => values[key]))
+  renumber(@keys.map(key => values[key]))
 }
 
 // Returns `input()` with its different values evenly spaced from `least` to `greatest`, both
@@ -235,35 +235,35 @@ pub fn Opponent.input_in_range(self, least: Int, greatest: Int) -> List<Int> fai
 // Fails unless this lists every item once, and the comparisons force it to be in ascending order.
 // With `stable`, they also have to rule out that two tied items have changed places.
 pub fn Opponent.check_sorted(self, sorted: [Item], stable: Bool = false) fails Counterexample {
-  spec answer = sorted.map(item => item.position)
+  spec output = sorted.map(item => item.position)
 
   claim never panics except [Opponent.positions]
   claim terminates
   claim if succeeds {
     every input: List<Int> {
-      if @fits(input) { sorts(answer, input, stable) }
+      if @fits(input) { sorts(output, input, stable) }
     }
   }
 
   claim if fails found {
     @may_offer(found.input, stable)
-      and not sorts(answer, found.input, stable)
-      and order_makes(found.mistake, answer, found.input, stable)
+      and not sorts(output, found.input, stable)
+      and order_makes(found.mistake, output, found.input, stable)
   }
 
   // The routine's result only looks right on the counterexample if no integers could show its bug,
   // or if the mistake is in the order of a tie.
   claim if fails found {
-    if looks_sorted(answer, found.input) and found.mistake is not :tie_swapped(_, _) {
+    if looks_sorted(output, found.input) and found.mistake is not :tie_swapped(_, _) {
       every input: List<Int> {
-        if @fits(input) { looks_sorted(answer, input) }
+        if @fits(input) { looks_sorted(output, input) }
       }
     }
   }
 
-  // An answer that's wrong on the opponent's own integers gets those, unless they hide a lost item.
-  claim if not sorts(answer, @input(), stable) {
-    (fails found and found.input == @input()) or hides_loss(answer, @input())
+  // An output that's wrong on the opponent's own integers gets those, unless they hide a lost item.
+  claim if not sorts(output, @input(), stable) {
+    (fails found and found.input == @input()) or hides_loss(output, @input())
   }
 
   example = @input()

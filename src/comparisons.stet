@@ -1,6 +1,6 @@
 // What a routine was told about its items, and what it means for an input to agree with that.
 
-import ./ranks { adds_no_ties, has_no_gaps }
+import ./numbering { adds_no_ties, has_no_gaps }
 
 // Where an item is in the input. A slow run records tens of millions of these, so they're small.
 pub type Position = u32

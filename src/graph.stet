@@ -1,7 +1,7 @@
 // Follows chains of recorded comparisons, to find what they force and what they leave open.
 
 import ./comparisons { Comparison, Position, Relation, are_among, fits, is_bounded }
-import ./ranks { adds_no_ties }
+import ./numbering { adds_no_ties }
 
 pub table Direction | sign: Int {
   up                | 1

@@ -8,7 +8,7 @@ part lost_items_proofs
 import ./comparisons { Comparison, Position, fits, is_bounded, is_example, is_made_from, max_items }
 import ./counterexample { Mistake }
 import ./graph_pair { GraphPair }
-import ./ranks { adds_no_ties, ranks }
+import ./numbering { adds_no_ties, renumber }
 import ./sortedness { has_each_once, is_repeated, looks_sorted, sorts }
 import ./sorting { refute_order }
 
@@ -116,7 +116,7 @@ fn break_unforced_ties(comparisons: [Comparison], example: [Int], order: [Positi
   }
 
   numbers = number_along(GraphPair.new(example.size, comparisons), example, order)
-  untied = ranks(numbers)
+  untied = renumber(numbers)
   prove if looks_sorted(order, untied) { rises_through_all(order, numbers) }
 
   untied

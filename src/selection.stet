@@ -6,7 +6,7 @@
 import ./comparisons { Comparison, Position, fits, is_example, is_made_from, max_items }
 import ./counterexample { Mistake }
 import ./graph { Direction, Graph }
-import ./ranks { compare_alike, ranks }
+import ./numbering { compare_alike, renumber }
 
 // Whether sorting the input could put this item at this rank. A stable sort has no choice about it.
 pub spec fn has_rank(input: [Int], item: Position, rank: Int, stable: Bool) -> Bool {
@@ -91,8 +91,8 @@ pub fn refute_rank(
   }
 
   if count_passed(highest, item, :up, stable) > rank {
-    proof renumbering_keeps_rank(highest, ranks(highest), item, rank, stable)
-    return ranks(highest)
+    proof renumbering_keeps_rank(highest, renumber(highest), item, rank, stable)
+    return renumber(highest)
   }
 
   lowest = Graph.new(example.size, comparisons, :down).push(example, item, adds_ties: stable)
@@ -103,8 +103,8 @@ pub fn refute_rank(
   }
 
   if count_passed(lowest, item, :down, stable) > example.size - 1 - rank {
-    proof renumbering_keeps_rank(lowest, ranks(lowest), item, rank, stable)
-    return ranks(lowest)
+    proof renumbering_keeps_rank(lowest, renumber(lowest), item, rank, stable)
+    return renumber(lowest)
   }
 
   none

@@ -10,8 +10,8 @@ import ./comparisons { Comparison, Position, fits, is_bounded, is_example, is_ma
 import ./counterexample { Counterexample, Mistake }
 import ./graph { Graph }
 import ./graph_pair { GraphPair }
+import ./numbering { renumber }
 import ./places { are_places, places_in }
-import ./ranks { ranks }
 import ./sortedness { has_each_once, is_ascending, may_precede, order_makes, sorts }
 
 // Returns an input that fits the comparisons and that this order doesn't sort, if there is one.
@@ -55,7 +55,7 @@ pub fn refute_order(
     prove not may_precede(pushed, order[at], order[later], stable)
   }
 
-  input = ranks(pushed)
+  input = renumber(pushed)
   mistake = find_mistake(order, input, stable) else panic("the item has passed one that follows it")
   Counterexample { input, mistake }
 }

@@ -1,6 +1,6 @@
 // Spreads an input over the range of integers that a user's own code takes.
 
-import ./ranks { compare_alike, has_no_gaps, ranks }
+import ./numbering { compare_alike, has_no_gaps, renumber }
 
 // Why an input can't be put in a range. Each case begins with the range's least and greatest.
 pub type RangeError =
@@ -28,8 +28,8 @@ pub fn spread(input: [Int], least: Int, greatest: Int) -> List<Int> fails RangeE
 
   if least > greatest { fail :least_above_greatest(least, greatest) }
 
-  ranked = ranks(input)
-  steps = ranked.max() else return []
+  numbers = renumber(input)
+  steps = numbers.max() else return []
   if steps == 0 { return List.filled(input.size, least) }
 
   // The width of a range may not fit in an Int.
@@ -38,26 +38,26 @@ pub fn spread(input: [Int], least: Int, greatest: Int) -> List<Int> fails RangeE
   // Different values would have to tie, and a routine could then take another path.
   if width < steps {
     prove every moved: List<Int> { not is_alike_within(moved, input, least, greatest) } by {
-      if is_alike_within(moved, input, least, greatest) { needs_room(moved, ranked, least, steps) }
+      if is_alike_within(moved, input, least, greatest) { needs_room(moved, numbers, least, steps) }
     }
 
     fail :too_narrow(least, greatest, steps + 1)
   }
 
-  ranked.map(rank => Int(least + rank * width / steps))
+  numbers.map(number => Int(least + number * width / steps))
 }
 
 // Whether `moved` is the right answer to a request.
 pub spec fn is_spread(moved: [Int], input: [Int], least: Int, greatest: Int) -> Bool {
   is_alike_within(moved, input, least, greatest)
-    and is_evenly_spaced(moved, ranks(input), least, greatest)
+    and is_evenly_spaced(moved, renumber(input), least, greatest)
 }
 
-// A value's rank is the number of different values below it.
-spec fn is_evenly_spaced(moved: [Int], ranked: [Int], least: Int, greatest: Int) -> Bool {
-  last = ranked.max() else return moved.is_empty()
-  moved.size == ranked.size and every at, rank in ranked {
-    moved[at] == if last == 0 { least } else { least + rank * (greatest - least) / last }
+// Each of the numbers counts the different values that are below its item's.
+spec fn is_evenly_spaced(moved: [Int], numbers: [Int], least: Int, greatest: Int) -> Bool {
+  last = numbers.max() else return moved.is_empty()
+  moved.size == numbers.size and every at, number in numbers {
+    moved[at] == if last == 0 { least } else { least + number * (greatest - least) / last }
   }
 }
 
@@ -71,14 +71,14 @@ pub spec fn has_room(input: [Int], least: Int, greatest: Int) -> Bool {
   least <= greatest and any moved: List<Int> { is_alike_within(moved, input, least, greatest) }
 }
 
-// Each rank's integer is at least one more than that of the rank before it.
-proof fn needs_room(moved: [Int], ranked: [Int], least: Int, rank: Int) {
-  require compare_alike(moved, ranked), has_no_gaps(ranked)
+// Each number moves to an integer that's at least one more than that of the number before it.
+proof fn needs_room(moved: [Int], numbers: [Int], least: Int, number: Int) {
+  require compare_alike(moved, numbers), has_no_gaps(numbers)
   require every value in moved { value >= least }
 
   claim every at, value in moved {
-    if ranked[at] == rank { value >= least + rank }
+    if numbers[at] == number { value >= least + number }
   }
 
-  if rank > 0 { needs_room(moved, ranked, least, rank - 1) }
+  if number > 0 { needs_room(moved, numbers, least, number - 1) }
 }

@@ -1,4 +1,4 @@
-// An answer that's wrong on the opponent's own integers gets those as its counterexample.
+// An output that's wrong on the opponent's own integers gets those as its counterexample.
 
 import sort_opponent { Opponent, Strategy }
 import ../demo/routines { merge_sort }
@@ -66,7 +66,7 @@ test "an item that's left out gets the integers of a replay" {
   expect "{found.in_range(-128, 127)}" == "item 0 is left out, on the input [127, -128]"
 }
 
-test "a tie is broken if the answer is right on the opponent's own integers" {
+test "a tie is broken if the output is right on the opponent's own integers" {
   opponent = Opponent.replaying([4, 4])
   found = counterexample_of(() => opponent.check_sorted(opponent.items()))
   expect "{found}" == "item 0 is put before item 1, which is less, on the input [1, 0]"

@@ -12,7 +12,7 @@ spec fn Search.is_true(self, outcome: Outcome, first_size: Int, play: fn([Int]) 
       and @is_counterexample(found, found.input.size, play)
       and every input: List<Int> {
         if first_size <= input.size < found.input.size and @counts(input, input.size) {
-          run_on(input, play) returns _ and run_on(input, play).answer.is_right(input, @stable)
+          run_on(input, play) returns _ and run_on(input, play).output.is_right(input, @stable)
         }
       }
     :not_repeatable(size) => first_size <= size <= @greatest_size
@@ -26,7 +26,7 @@ spec fn depends_only_on_answers(play: fn([Int]) -> Played) -> Bool {
       if run_on(first, play) returns played and played.opponent.fits(second) {
         run_on(second, play) returns _
           and run_on(second, play).opponent.comparisons == played.opponent.comparisons
-          and run_on(second, play).answer == played.answer
+          and run_on(second, play).output == played.output
       }
     }
   }
@@ -56,7 +56,7 @@ spec fn Search.are_figures(self, figures: Figures, size: Int, play: fn([Int]) ->
   }
 }
 
-// Whether the routine ends on this input, with a right answer and within these figures.
+// Whether the routine ends on this input, with a right output and within these figures.
 spec fn Search.is_right_within(
   self,
   figures: Figures,
@@ -64,7 +64,7 @@ spec fn Search.is_right_within(
   play: fn([Int]) -> Played,
 ) -> Bool {
   run_on(input, play) returns _
-    and run_on(input, play).answer.is_right(input, @stable)
+    and run_on(input, play).output.is_right(input, @stable)
     and figures.fewest <= run_on(input, play).opponent.comparisons.size <= figures.most
 }
 
@@ -90,18 +90,18 @@ spec fn Search.is_counterexample(
   @counts(found.input, size)
     and has_no_gaps(found.input)
     and run_on(found.input, play) returns _
-    and not run_on(found.input, play).answer.is_right(found.input, @stable)
-    and run_on(found.input, play).answer.makes(found.mistake, found.input, @stable)
+    and not run_on(found.input, play).output.is_right(found.input, @stable)
+    and run_on(found.input, play).output.makes(found.mistake, found.input, @stable)
 }
 
-spec fn Answer.is_right(self, input: [Int], stable: Bool) -> Bool {
+spec fn Output.is_right(self, input: [Int], stable: Bool) -> Bool {
   match self {
     :sorted(items) => sorts(items.map(item => item.position), input, stable)
     :at_rank(item, rank) => has_rank(input, item.position, rank, stable)
   }
 }
 
-spec fn Answer.makes(self, mistake: Mistake, input: [Int], stable: Bool) -> Bool {
+spec fn Output.makes(self, mistake: Mistake, input: [Int], stable: Bool) -> Bool {
   match self {
     :sorted(items) => order_makes(mistake, items.map(item => item.position), input, stable)
     :at_rank(item, rank) => choice_makes(mistake, item.position, input, rank)

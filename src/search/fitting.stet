@@ -8,7 +8,7 @@ import ../comparisons {
 }
 import ../graph { Graph, states }
 import ../graph_pair { GraphPair }
-import ../ranks { has_no_ties, ranks }
+import ../numbering { has_no_ties, renumber }
 
 // Returns an input that fits all of the comparisons, if there is one. `example` fits all but the
 // last. The result only adds the ties that the comparisons force, and without `allows_ties`, an
@@ -43,7 +43,7 @@ internal fn fit_last(comparisons: [Comparison], example: [Int], allows_ties: Boo
 
   raised = raise(example, no_lower, equals)
   proof raising_fits(comparisons, example, graphs, no_lower, equals, raised)
-  ranks(raised)
+  renumber(raised)
 }
 
 fn higher(comparison: Comparison) -> Position {

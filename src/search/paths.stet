@@ -8,7 +8,7 @@
 import ../comparisons {
   Comparison, Position, Relation, are_among, gives, is_example, max_items, reproduces,
 }
-import ../ranks { has_no_ties }
+import ../numbering { has_no_ties }
 import ../sortedness { sorts }
 import ./fitting { fit_last }
 import ./stale_ties { break_stale_ties }

@@ -171,10 +171,10 @@ fn count_path(edit figures: Figures, input: [Int], comparisons: Size) {
   figures.paths += 1
 }
 
-// What a routine asked and was told in one run, and the answer that it gave.
-data Played { opponent: Opponent, operators: List<Operator>, answer: Answer }
+// What a routine asked and was told in one run, and the output that it gave.
+data Played { opponent: Opponent, operators: List<Operator>, output: Output }
 
-type Answer = sorted(List<Item>) | at_rank(Item, Size)
+type Output = sorted(List<Item>) | at_rank(Item, Size)
 
 fn Search.play_sort(self, input: [Int], routine: fn(edit Run, edit List<Item>)) -> Played {
   var run = @start_run(input), items = run.opponent.items()
@@ -197,8 +197,8 @@ fn Search.start_run(self, input: [Int]) -> Run {
   Run { opponent: Opponent.replaying(input), max_comparisons: @max_comparisons }
 }
 
-fn Run.finish(take self, take answer: Answer) -> Played {
-  Played { opponent: @opponent, operators: @operators, answer }
+fn Run.finish(take self, take output: Output) -> Played {
+  Played { opponent: @opponent, operators: @operators, output }
 }
 
 fn Search.check(self, played: Played) fails Counterexample {
@@ -207,7 +207,7 @@ fn Search.check(self, played: Played) fails Counterexample {
   claim if succeeds {
     every input: List<Int> {
       if @counts(input, size) and played.opponent.fits(input) {
-        played.answer.is_right(input, @stable)
+        played.output.is_right(input, @stable)
       }
     }
   }
@@ -216,13 +216,13 @@ fn Search.check(self, played: Played) fails Counterexample {
     played.opponent.fits(found.input)
       and has_no_gaps(found.input)
       and (not @no_ties or adds_no_ties(found.input, played.opponent.keys))
-      and not played.answer.is_right(found.input, @stable)
-      and played.answer.makes(found.mistake, found.input, @stable)
+      and not played.output.is_right(found.input, @stable)
+      and played.output.makes(found.mistake, found.input, @stable)
   }
 
-  // A check only adds ties to look for an unstable answer.
+  // A check only adds ties to look for an unstable output.
   stable = @stable and not @no_ties
-  match played.answer {
+  match played.output {
     :sorted(items) => played.opponent.check_sorted(items, stable)
     :at_rank(item, rank) => played.opponent.check_rank(item, rank, stable)
   }

@@ -1,8 +1,8 @@
 // Breaks the ties that an input has left over from answers that were taken back.
 
 import ../comparisons { Comparison, Position, reproduces }
+import ../numbering { adds_no_ties, has_no_gaps }
 import ../places { places_in }
-import ../ranks { adds_no_ties, has_no_gaps }
 import ../sortedness { has_each_once, sorts }
 
 // Returns an input that fits the comparisons, and rises along `order` wherever they let it.

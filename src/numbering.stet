@@ -1,3 +1,5 @@
+// Only the order and the ties of an input matter to a routine, so its values can be renumbered.
+
 // Whether two lists have the same order and the same ties.
 pub spec fn compare_alike(a: [Int], b: [Int]) -> Bool {
   a.size == b.size and every i in 0..a.size {
@@ -24,25 +26,25 @@ pub spec fn has_no_gaps(numbers: [Int]) -> Bool {
 }
 
 // Renumbers values as 0, 1, 2 and so on, keeping their order and their ties.
-pub fn ranks(values: [Int]) -> List<Int> {
+pub fn renumber(values: [Int]) -> List<Int> {
   claim result.size == values.size
-  claim every rank in result { 0 <= rank < values.size }
+  claim every number in result { 0 <= number < values.size }
   claim compare_alike(result, values) and has_no_gaps(result)
 
   var distinct = values.sorted()
   distinct.dedup()
-  ranked = values.map(value => distinct.partition_point(other => other < value))
+  numbers = values.map(value => distinct.partition_point(other => other < value))
   prove every i in 0..distinct.size {
     every j in 0..i { distinct[j] < distinct[i] }
   }
 
-  prove every i, value in values { ranked[i] < distinct.size and distinct[ranked[i]] == value }
-  prove every rank in 0..distinct.size { ranked.has(rank) }
+  prove every i, value in values { numbers[i] < distinct.size and distinct[numbers[i]] == value }
+  prove every number in 0..distinct.size { numbers.has(number) }
 
-  ranked
+  numbers
 }
 
-test ranks {
+test renumber {
   []                                    => []
   [70, -3, 70, 9]                       => [2, 0, 2, 1]
   [Int.max_value(), 0, Int.min_value()] => [2, 1, 0]
