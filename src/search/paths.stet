@@ -6,10 +6,10 @@
 // are made from those of the run before.
 
 import ../comparisons {
-  Comparison, Position, Relation, are_among, gives, is_example, max_items, reproduces,
+  Comparison, Position, Relation, are_among, gives, is_example, is_made_from, max_items, reproduces,
 }
 import ../numbering { has_no_ties }
-import ../sortedness { sorts }
+import ../sortedness { has_each_once, sorts }
 import ./fitting { fit_last }
 import ./stale_ties { break_stale_ties }
 
@@ -81,37 +81,81 @@ pub fn Paths.advance(edit self, operators: [Operator], comparisons: [Comparison]
 
   @forks.append(forks_from(@plan.size, operators, comparisons))
   var plan = copy comparisons
-  while @forks.pop() is some(fork) {
-    decreases @forks.size
+  fitted = backtrack(edit @forks, edit plan, @input, @allows_ties) else return false
+  @input = next_input(plan, fitted, edit @order)
+  @operators = copy operators[..plan.size]
+  @plan = plan
+  true
+}
 
-    invariant is_deepest_last(@forks)
-    invariant every each in @forks { each.is_on(plan, @input.size) }
+// Cuts the last run's answers back to the deepest fork that some input takes, and ends them with
+// that fork's answer. Returns such an input, or none if the forks run out.
+fn backtrack(
+  edit forks: List<Fork>,
+  edit plan: List<Comparison>,
+  last_input: [Int],
+  allows_ties: Bool,
+) -> List<Int>? {
+  proved require is_example(last_input, plan), is_deepest_last(forks)
+  proved require every fork in forks { fork.is_on(plan, last_input.size) }
+
+  claim never panics
+  claim terminates
+  claim if result is some(fitted) {
+    is_made_from(fitted, last_input, plan, may_add_ties: allows_ties)
+      and plan.size <= old plan.size
+      and is_deepest_last(forks)
+      and every fork in forks { fork.is_on(plan, last_input.size) }
+  }
+
+  // It only drops the forks that no input takes.
+  claim every input: List<Int> {
+    if is_allowed(input, last_input.size, allows_ties) and takes_any(input, old forks, old plan) {
+      result is not none and (reproduces(input, plan) or takes_any(input, forks, plan))
+    }
+  }
+
+  while forks.pop() is some(fork) {
+    decreases forks.size
+
+    invariant plan.size <= old plan.size and is_deepest_last(forks)
+    invariant every each in forks { each.is_on(plan, last_input.size) }
     invariant every input: List<Int> {
-      if (old self).awaits(input) and not reproduces(input, comparisons) {
-        any each in @forks { each.is_taken(plan, input) }
+      if is_allowed(input, last_input.size, allows_ties) and takes_any(input, old forks, old plan) {
+        takes_any(input, forks, plan)
       }
     }
 
     // The last run's integers lead to every fork that's waiting, so none needs its own.
-    invariant every each in @forks { reproduces(@input, plan[..each.depth]) }
+    invariant every each in forks { reproduces(last_input, plan[..each.depth]) }
 
     plan.truncate(fork.depth)
     plan.push(fork.answer)
-    fitted = fit_last(plan, @input, @allows_ties) else continue
-    @order.sort_by_int(item => fitted[item])
-    @input = break_stale_ties(plan, @order, proof_only(fitted))
-    @operators = copy operators[..plan.size]
-    @plan = plan
-    return true
+    fitted = fit_last(plan, last_input, allows_ties) else continue
+    return fitted
   }
 
-  false
+  none
+}
+
+// Makes the next run's integers from some that fit its plan, and sorts `order` by them.
+fn next_input(plan: [Comparison], fitted: List<Int>, edit order: List<Position>) -> List<Int> {
+  proved require is_example(fitted, plan),
+    order.size == fitted.size,
+    has_each_once(order, order.size)
+
+  claim never panics
+  claim is_made_from(result, fitted, plan, may_add_ties: false)
+  claim order.size == result.size and sorts(order, result, false)
+
+  order.sort_by_int(item => fitted[item])
+  break_stale_ties(plan, order, proof_only(fitted))
 }
 
 // Whether this input's path is yet to be run.
 pub spec fn Paths.awaits(self, input: [Int]) -> Bool {
   is_allowed(input, @input.size, @allows_ties)
-    and (reproduces(input, @plan) or any fork in @forks { fork.is_taken(@plan, input) })
+    and (reproduces(input, @plan) or takes_any(input, @forks, @plan))
 }
 
 pub spec fn Paths.is_planned(self, comparisons: [Comparison]) -> Bool {
@@ -128,6 +172,10 @@ spec fn Fork.is_on(self, plan: [Comparison], size: Int) -> Bool {
 
 spec fn Fork.is_taken(self, plan: [Comparison], input: [Int]) -> Bool {
   @depth < plan.size and reproduces(input, plan[..@depth]) and gives(input, @answer)
+}
+
+spec fn takes_any(input: [Int], forks: [Fork], plan: [Comparison]) -> Bool {
+  any fork in forks { fork.is_taken(plan, input) }
 }
 
 spec fn is_deepest_last(forks: [Fork]) -> Bool {
@@ -150,7 +198,7 @@ fn forks_from(start: Size, operators: [Operator], comparisons: [Comparison]) -> 
 
   claim every input: List<Int> {
     if are_among(comparisons, input.size) and reproduces(input, comparisons[..start]) {
-      reproduces(input, comparisons) or any fork in result { fork.is_taken(comparisons, input) }
+      reproduces(input, comparisons) or takes_any(input, result, comparisons)
     }
   }
 
@@ -166,8 +214,7 @@ fn forks_from(start: Size, operators: [Operator], comparisons: [Comparison]) -> 
     // An input that leaves the run takes a fork at the first answer where it does.
     invariant every input: List<Int> {
       if are_among(comparisons, input.size) and reproduces(input, comparisons[..start]) {
-        reproduces(input, comparisons[..depth])
-          or any fork in forks { fork.is_taken(comparisons, input) }
+        reproduces(input, comparisons[..depth]) or takes_any(input, forks, comparisons)
       }
     }
 
