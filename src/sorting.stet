@@ -151,11 +151,15 @@ fn scan_run(
   down = graphs.down
   first = order[start]
   no_higher = down.reach(first, item => places[item] >= start)
-  equals = graphs.equals_among(no_higher, first, :down)
   end = start + no_higher.size
   proof pigeonhole_in_range(no_higher.keys(), item => places[item], start, order.size)
   prove start < end <= order.size
   prove is_closed(down, item => is_before(places, item, start) or no_higher.has(item))
+
+  // Most runs have one item, so there are no equals to look for.
+  if no_higher.size == 1 { return :ends_at(end) }
+
+  equals = graphs.equals_among(no_higher, first, :down)
   for at in start + 1..end {
     invariant at <= order.size
     invariant every done in start..at { no_higher.has(order[done]) and equals.has(order[done]) }
