@@ -1,7 +1,8 @@
 // Compares a search of a generated routine with running that routine on every list of integers.
 
 import sort_opponent { Item, Outcome, Run, Search, Wanted }
-import ./helpers/games { Operator, Question, Reply, every_list, reply_from, stable_order }
+import ./helpers/games { Operator, Question, Reply, reply_from }
+import ./helpers/model { every_list, is_right_at_rank, is_right_order }
 
 // What a routine does to the two places that it asked about, after a "yes" or a "less".
 type Reaction = nothing | swap | overwrite | skip_next | stop
@@ -57,20 +58,11 @@ fn place_of(wanted: Wanted, size: Int) -> Int {
   }
 }
 
-fn is_right(routine: Routine, wanted: Wanted?, stable: Bool, input: [Int]) -> Bool {
+fn works_on(routine: Routine, wanted: Wanted?, stable: Bool, input: [Int]) -> Bool {
   (order, _) = perform(routine, input.size, question => reply_from(input, question))
-  right = stable_order(input)
-  if wanted is some(item) {
-    place = place_of(item, input.size)
-    return if stable {
-      order[place] == right[place]
-    } else {
-      input[order[place]] == input[right[place]]
-    }
-  }
-
-  if stable { return order == right }
-  order.sorted() == right.sorted() and order.map(position => input[position]).is_sorted()
+  item = wanted else return is_right_order(input, order, stable)
+  place = place_of(item, input.size)
+  is_right_at_rank(input, order[place], place, stable)
 }
 
 // Whether the routine loses an item, and still gives these integers in order.
@@ -143,9 +135,9 @@ fn agrees_with_every_input(search: Search, routine: Routine, wanted: Wanted?) {
     expect Set.of(searched.map(((_, replies)) => replies)).size == searched.size
     expect searched.all(((input, replies)) => ties_are_forced(input, paths[replies]))
 
-    if inputs.any(input => not is_right(routine, wanted, search.stable, input)) {
+    if inputs.any(input => not works_on(routine, wanted, search.stable, input)) {
       :wrong(found) = outcome else panic("it's wrong at size {size}: {outcome}")
-      expect inputs.has(found.input) and not is_right(routine, wanted, search.stable, found.input)
+      expect inputs.has(found.input) and not works_on(routine, wanted, search.stable, found.input)
 
       path = replies_on(routine, found.input)
       expect search.stable or ties_are_forced(found.input, paths[path])
@@ -153,7 +145,7 @@ fn agrees_with_every_input(search: Search, routine: Routine, wanted: Wanted?) {
 
       own = runs[runs.size - 1].0
       expect found.input == own
-        or is_right(routine, wanted, search.stable, own)
+        or works_on(routine, wanted, search.stable, own)
         or (wanted is none and hides_loss(routine, own))
       return
     }

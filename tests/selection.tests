@@ -1,6 +1,7 @@
 import sort_opponent { Counterexample, Opponent, Strategy }
 import ../demo/routines { quickselect }
-import ./helpers/games { FewQuestions, SmallInput, inputs_that_fit, stable_order }
+import ./helpers/games { FewQuestions, SmallInput, inputs_that_fit }
+import ./helpers/model { is_right_at_rank, stable_order }
 import ./helpers/runs { counterexample_of }
 
 test "a minimum that skips the last item is caught" {
@@ -85,11 +86,6 @@ test "quickselect is never accused" (seed: Int, rank: u8) {
   }
 }
 
-fn is_right(input: [Int], position: Int, rank: Int, stable: Bool) -> Bool {
-  right = stable_order(input)[rank]
-  if stable { position == right } else { input[position] == input[right] }
-}
-
 test "every verdict on a rank agrees with trying every input" (
   hidden: SmallInput,
   questions: FewQuestions,
@@ -100,12 +96,12 @@ test "every verdict on a rank agrees with trying every input" (
   for position, item in opponent.items() {
     for rank in 0..opponent.size {
       opponent.check_rank(item, rank, stable) catch found {
-        expect inputs.has(found.input) and not is_right(found.input, position, rank, stable)
+        expect inputs.has(found.input) and not is_right_at_rank(found.input, position, rank, stable)
         expect found.mistake == :wrong_item(u32(position), u32(stable_order(found.input)[rank]))
         continue
       }
 
-      expect inputs.all(input => is_right(input, position, rank, stable))
+      expect inputs.all(input => is_right_at_rank(input, position, rank, stable))
     }
   }
 }

@@ -1,9 +1,8 @@
 import random
 import sort_opponent { Counterexample, Mistake, Opponent, Strategy }
 import ../demo/routines { insertion_sort, merge_sort, quicksort }
-import ./helpers/games {
-  FewQuestions, Operator, Question, SmallInput, ask, every_list, inputs_that_fit, stable_order,
-}
+import ./helpers/games { FewQuestions, Operator, Question, SmallInput, ask, inputs_that_fit }
+import ./helpers/model { every_list, is_right_order, stable_order }
 import ./helpers/runs { counterexample_of }
 
 test "an order that happens to be right is caught if two neighbors were never compared" {
@@ -130,10 +129,6 @@ test "a sort that assumes distinct values isn't refuted with ties" {
   expect opponent.check_sorted([b, a, c]) fails Counterexample { input: [0, 1, 2], .. }
 }
 
-fn is_right(input: [Int], order: [Int], stable: Bool) -> Bool {
-  if stable { order == stable_order(input) } else { order.map(i => input[i]).is_sorted() }
-}
-
 fn are_neighbors(order: [Int], first: Int, second: Int) -> Bool {
   order.find(first) is some(at) and order.get(at + 1) == second
 }
@@ -163,13 +158,13 @@ test "every verdict on an order agrees with trying every input" (
   for order in every_list(items.size, items.size) {
     if Set.of(order).size < items.size { continue }
     opponent.check_sorted(order.map(i => items[i]), stable) catch found {
-      expect inputs.has(found.input) and not is_right(found.input, order, stable)
+      expect inputs.has(found.input) and not is_right_order(found.input, order, stable)
       expect is_real(found.mistake, found.input, order)
       expect stable or has_no_new_ties(found.input, opponent.input())
       continue
     }
 
-    expect inputs.all(input => is_right(input, order, stable))
+    expect inputs.all(input => is_right_order(input, order, stable))
   }
 }
 

@@ -2,6 +2,7 @@
 // compared.
 
 import sort_opponent { Opponent, Order }
+import ./model { every_list }
 
 pub type Operator = less | at_most | compare
 pub type Reply = yes_or_no(Bool) | order(Order)
@@ -40,15 +41,4 @@ pub fn inputs_that_fit(edit opponent: Opponent, questions: [Question]) -> List<L
   replies = questions.map(question => ask(edit opponent, question))
   every_list(opponent.size, opponent.size)
     .filter(input => questions.map(question => reply_from(input, question)) == replies)
-}
-
-// Returns every list of this size whose numbers are from 0 to `end - 1`.
-pub fn every_list(size: Int, end: Int) -> List<List<Int>> {
-  if size == 0 { return [[]] }
-  every_list(size - 1, end).flat_map(start => List.filled_by(end, last => start + [last]))
-}
-
-// Returns the input's positions in the order that a stable sort gives.
-pub fn stable_order(input: [Int]) -> List<Int> {
-  List.filled_by(input.size, i => i).sorted_by(i => (input[i], i))
 }
