@@ -4,14 +4,8 @@
 # top. It can take over a minute.
 set -eu
 
-package=$PWD
-project=$(mktemp -d)
-trap 'rm -rf "$project"' EXIT
+. test/helpers/user_project.sh
 
-cd "$project"
-mkdir src
-cp "$package/package.stet" .
 cp "$package/demo/routines.stet" src
 sed 's|^import sort_opponent|import local/sort_opponent|' "$package/demo/main.stet" > src/main.stet
-stet add "$package" local/sort_opponent
 stet prove

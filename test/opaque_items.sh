@@ -4,14 +4,7 @@
 # that's given.
 set -eu
 
-package=$PWD
-project=$(mktemp -d)
-trap 'rm -rf "$project"' EXIT
-
-cd "$project"
-mkdir src
-cp "$package/package.stet" .
-stet add "$package" local/sort_opponent
+. test/helpers/user_project.sh
 
 check() {
   cat > src/main.stet <<END

@@ -3,9 +3,7 @@
 # print what README.md says that it prints.
 set -eu
 
-package=$PWD
-project=$(mktemp -d)
-trap 'rm -rf "$project"' EXIT
+. test/helpers/user_project.sh
 
 # Prints one of README.md's code blocks, given its language and its number among those.
 block() {
@@ -15,11 +13,6 @@ block() {
     $0 == start && ++seen == wanted { inside = 1 }
   ' "$package/README.md"
 }
-
-cd "$project"
-mkdir src
-cp "$package/package.stet" .
-stet add "$package" local/sort_opponent
 
 for example in 1 2 3; do
   block stet $example > src/main.stet

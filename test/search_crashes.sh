@@ -3,14 +3,7 @@
 # logged have to be ones on which that happens, with no permission given to the package.
 set -eu
 
-package=$PWD
-project=$(mktemp -d)
-trap 'rm -rf "$project"' EXIT
-
-cd "$project"
-mkdir src
-cp "$package/package.stet" .
-stet add "$package" local/sort_opponent
+. test/helpers/user_project.sh
 
 # Takes the least and greatest size, a sort's body, a part of its panic, and the integers to learn.
 ends_on() {
