@@ -102,7 +102,7 @@ test "a search's worst case can be given in years" {
   expect figures.worst_case_in_range(5, 4) fails :least_above_greatest(5, 4)
 }
 
-// This follows the ticket's words, and shares no code with the package.
+// This follows README.md's formula, and shares no code with the package.
 fn expect_evenly_spaced(input: [Int], least: Int, greatest: Int) {
   different = Set.of(input)
   width = i128(greatest) - least
