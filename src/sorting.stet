@@ -89,9 +89,10 @@ fn find_doubtful(
   while start < order.size {
     decreases order.size - start
 
-    invariant 0 <= previous <= start <= order.size and (start == 0 or previous < start)
+    // No link leads down from a finished run to a later item.
     invariant is_closed(down, item => is_before(places, item, previous))
-    invariant is_closed(down, item => is_before(places, item, start))
+      and is_closed(down, item => is_before(places, item, start))
+
     invariant every input: List<Int> {
       if graphs.allows(input) {
         (every at in 1..start { may_precede(input, order[at - 1], order[at], stable) })

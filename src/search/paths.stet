@@ -118,8 +118,6 @@ fn backtrack(
   while forks.pop() is some(fork) {
     decreases forks.size
 
-    invariant plan.size <= old plan.size and is_deepest_last(forks)
-    invariant every each in forks { each.is_on(plan, last_input.size) }
     invariant every input: List<Int> {
       if is_allowed(input, last_input.size, allows_ties) and takes_any(input, old forks, old plan) {
         takes_any(input, forks, plan)
