@@ -160,14 +160,12 @@ A run's integers are settled before it starts, so the last ones in the log are t
 ## Reading a counterexample
 A `Counterexample` has an `input`, and the `mistake` that your routine makes on it. The mistake names items by their positions in the input.
 
-If your output is already wrong on the opponent's own integers, counting stability if you asked for it, the input is those integers. In a search, they're the last run's. You may get others, which can break a tie, in two cases:
-- Your output happens to be right on the opponent's integers.
-- Your sort repeats or leaves out an item, and their ties hide that, so that they'd still come out sorted.
+If your output is already wrong on the opponent's own integers, counting stability if you asked for it, the input is those integers. In a search, they're the last run's. You may get others, which can break a tie, in two cases. One is an output that happens to be right on the opponent's integers. The other is a sort that repeats or leaves out an item, where those integers would still come out sorted.
 
 Bare integers can't show a swapped tie, or an item that's repeated in place of an equal one. To see those, sort records that have the integers as keys.
 
 ## Integers in your own range
-Returned integers count up from 0 with no gaps. To get the same input in the range that your code takes, name its least and its greatest integer, both included. They may be any `Int`s.
+Returned integers count up from 0 with no gaps. To get the same input in the range that your code takes, call `opponent.input_in_range`, `counterexample.in_range` or `figures.worst_case_in_range`. Each takes the range's `least` and `greatest`, which are both included and may be any `Int`s.
 
 ```stet
 import local/sort_opponent { Opponent }
@@ -191,13 +189,6 @@ fn main() {
 item 1 is chosen in place of item 2, on the input [2000, 1950, 1900]
 the range 0 to 1 is too narrow for 3 different values
 ```
-
-| Call | What it returns |
-|-|-|
-| `opponent.input_in_range(least, greatest)` | The integers of `input()`, in that range. |
-| `counterexample.in_range(least, greatest)` | A counterexample with the same mistake, and its input in that range. |
-| `figures.worst_case_in_range(least, greatest)` | A search's `worst_case`, in that range. |
-
 The lowest value becomes `least`, the highest becomes `greatest`, and the others are evenly spaced: of d different values, the one with k below it becomes least + k × (greatest − least) / (d − 1), rounded down. If they're all equal, they become `least`. Only their order and their ties count, so a counterexample can go from one range to another. Asking changes nothing, and a million items take under a second in a built program.
 
 A request that can't be met fails with a `RangeError`, which prints its reason:
@@ -209,8 +200,7 @@ To fit 1,000 items into bytes, start the opponent with a `tie_size` of 4, but se
 ## What's proved
 All of the proofs assume that memory doesn't run out, and that Stet's own libraries keep their claims.
 
-### Of an opponent
-These hold for every size, strategy, seed and series of questions.
+**Of an opponent,** these hold for every size, strategy, seed and series of questions.
 - The opponent never contradicts itself, directly or through a chain, and `input()` reproduces every answer.
 - `replaying` answers every question as its integers would, and its `input()` has their order and their ties.
 - A check passes only if the output is right for every list of integers that would have given the same answers. That includes stability, if you ask for it.
@@ -220,8 +210,7 @@ These hold for every size, strategy, seed and series of questions.
 - Unless you name a range, returned integers count up from 0 with no gaps. `input()` has exactly the opponent's ties, and with a `tie_size` of 1 there are none. A counterexample adds no ties unless you ask for stability.
 - Given valid arguments, every call ends without a panic, so a check always passes or gives a counterexample. That the arguments are valid is checked on every call.
 
-### Of a search
-These hold for a routine that depends only on its answers. With `no_ties`, "every list" means every list without ties.
+**Of a search,** these hold for a routine that depends only on its answers. With `no_ties`, "every list" means every list without ties.
 - `:right` has figures for every size that's searched, and your routine is right on every list of integers of those sizes. That includes stability, if you ask for it. The same holds of the sizes that `:gave_up` finished.
 - No such list takes fewer comparisons than `fewest` or more than `most`. Some list takes the fewest, and `worst_case` takes the most.
 - Your routine is wrong on the input of a `:wrong`, makes the `mistake` that's named, and is right on every list of each smaller size that's searched.
@@ -229,8 +218,7 @@ These hold for a routine that depends only on its answers. With `no_ties`, "ever
 
 Stet only counts those as proved for this package's own uses of a search, and **your `stet prove` doesn't prove them for your routine.** They're about a closure that changes nothing outside itself and uses no port, so they leave out one that logs or counts its runs. A search isn't proved to end, or to be free of panics.
 
-### Of a range
-These hold for every range, and each of the three calls that take one.
+**Of every range,** these hold for each of the three calls that take one.
 - Every integer is within the range, and is where the formula puts it. Together they have exactly the order and the ties of the input that you'd get with no range, so they reproduce the same comparisons.
 - A counterexample keeps its mistake, which is still true of its input. Your output is still wrong on it, and if the bare integers showed that, they still do.
 - A request is refused exactly when its least is above its greatest, or no integers in the range have that order and those ties. It always ends, and never panics.
